@@ -1,0 +1,100 @@
+// How one band of light fades on its way down. Nothing is reflected, so light meets each layer
+// once.
+
+// Whole units of light. One unit gives 1 µA/cm² when it's absorbed, so sunlight is some 60,000.
+pub type Light = Int where 0 <= it <= 1_000_000_000
+
+// An absorption coefficient, per centimeter.
+pub type PerCm = Decimal(3)
+pub type Absorption = PerCm where 0 <= it <= 10_000_000
+
+// In nanometers.
+pub const thinnest = 1
+pub const thickest = 10_000_000
+pub type Thickness = Int where thinnest <= it <= thickest
+
+// The share of a band that a layer lets through, in billionths.
+const transparent = 1_000_000_000
+pub type Transmittance = Int where 0 <= it <= transparent
+
+// What became of the light that reached one layer.
+pub data Passage { incoming: Light, absorbed: Light, transmitted: Light }
+
+// The Beer-Lambert law. This is the model's only use of floats, and light itself is never one.
+pub fn transmittance(absorption: Absorption, thickness: Thickness) -> Transmittance {
+  per_cm = F64(absorption.units) / 1e3
+  centimeters = F64(thickness) / 1e7
+  share = (-per_cm * centimeters).exp()
+  (share * F64(transparent)).round().to_int(0, transparent) else panic("a share is from 0 to 1")
+}
+
+// What gets through is rounded to the nearest unit, and the layer absorbs the rest.
+fn let_through(incoming: Light, share: Transmittance) -> Light {
+  claim result <= incoming
+
+  (incoming * share + transparent / 2) / transparent
+}
+
+// Each layer receives just what the one above let through, and absorbs or transmits all of it.
+pub spec fn is_conserved(light: Int, path: [Passage]) -> Bool {
+  (every at in 0..path.size {
+    path[at].incoming == (if at == 0 { light } else { path[at - 1].transmitted })
+      and path[at].absorbed + path[at].transmitted == path[at].incoming
+  }) and path.sum(passage => passage.absorbed) + (path.last()?.transmitted else light) == light
+}
+
+// The light that's left below the first `depth` layers.
+spec fn left_at(light: Light, shares: [Transmittance], depth: Int) -> Light {
+  if not 0 < depth <= shares.size { return light }
+  let_through(left_at(light, shares, depth - 1), shares[depth - 1])
+}
+
+// Follows a band down through layers that let these shares through, from the top.
+pub fn follow(light: Light, shares: [Transmittance]) -> List<Passage> {
+  claim result.size == shares.size
+  claim is_conserved(light, result)
+  claim every at in 0..shares.size {
+    result[at].absorbed == left_at(light, shares, at) - left_at(light, shares, at + 1)
+  }
+
+  var path = List<Passage>(), incoming = light
+  for depth, share in shares {
+    invariant path.size == depth and is_conserved(light, path)
+    invariant incoming == (path.last()?.transmitted else light)
+    invariant incoming == left_at(light, shares, depth)
+    invariant every at in 0..depth {
+      path[at].absorbed == left_at(light, shares, at) - left_at(light, shares, at + 1)
+    }
+
+    transmitted = let_through(incoming, share)
+    path.push(Passage { incoming, absorbed: incoming - transmitted, transmitted })
+    incoming = transmitted
+  }
+
+  path
+}
+
+// What a layer absorbs depends only on itself and the layers above it.
+pub proof fn lower_shares_are_ignored(
+  light: Light,
+  a: [Transmittance],
+  b: [Transmittance],
+  layer: Size,
+) {
+  require layer < a.size and layer < b.size
+  require every at in 0..=layer { a[at] == b[at] }
+
+  claim follow(light, a)[layer].absorbed == follow(light, b)[layer].absorbed
+
+  same_light_is_left(light, a, b, layer)
+  same_light_is_left(light, a, b, layer + 1)
+}
+
+proof fn same_light_is_left(light: Light, a: [Transmittance], b: [Transmittance], depth: Int) {
+  require 0 <= depth <= a.size and depth <= b.size
+  require every at in 0..depth { a[at] == b[at] }
+
+  claim left_at(light, a, depth) == left_at(light, b, depth)
+
+  if depth > 0 { same_light_is_left(light, a, b, depth - 1) }
+}

@@ -1,0 +1,27 @@
+test "one absorption length lets 1/e through" {
+  expect transmittance(10_000, 1000) == 367_879_441
+  expect transmittance(1, thickest) == 367_879_441
+  expect transmittance(0.5, thickest) == 606_530_660
+}
+
+test "the ends of the ranges are clear and opaque" {
+  expect transmittance(0, thickest) == transparent
+  expect transmittance(10_000_000, thickest) == 0
+  expect follow(1_000_000_000, [transparent, 0]).map(passage => passage.absorbed)
+    == [0, 1_000_000_000]
+}
+
+test "each layer works on what the one above let through" {
+  expect follow(1001, [500_000_000, 100_000_000]) == [
+    Passage { incoming: 1001, absorbed: 500, transmitted: 501 },
+    Passage { incoming: 501, absorbed: 451, transmitted: 50 },
+  ]
+}
+
+test "a thicker layer never lets more through" (
+  absorption: Absorption,
+  a: Thickness,
+  b: Thickness,
+) {
+  expect transmittance(absorption, max(a, b)) <= transmittance(absorption, min(a, b))
+}
