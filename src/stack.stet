@@ -1,0 +1,57 @@
+// A stack of layers, from the one that faces the light down, and how neighbors are joined.
+import ./optics { Thickness }
+
+// `material` is a position in the workbook's list of materials.
+pub data Layer { material: Size, thickness: Thickness }
+
+// How a layer is joined to the one below it, from the closest tie to the loosest.
+pub table Joint | title: Str {
+  same_cell     | "same cell"
+  series        | "in series"
+  separate      | "separate"
+}
+
+pub fn Joint.next(self) -> Joint { Joint.all[(Int(self) + 1) % Joint.all.size] }
+
+// `joints[at]` is between `layers[at]` and the layer below it.
+pub type Stack {
+  pub name: Text,
+  pub readonly layers: List<Layer>,
+  pub readonly joints: List<Joint>,
+}
+  claim @layers.size == @joints.size + 1
+
+pub fn Stack.new(name: Str, top: Layer, below: [(Joint, Layer)] = []) -> Stack {
+  Stack {
+    name,
+    layers: [top] + below.map(((_, layer)) => layer),
+    joints: below.map(((joint, _)) => joint),
+  }
+}
+
+pub fn Stack.set_thickness(edit self, at: Size, thickness: Thickness) {
+  @layers[at].thickness = thickness
+}
+
+pub fn Stack.set_material(edit self, at: Size, material: Size) { @layers[at].material = material }
+
+pub fn Stack.set_joint(edit self, at: Size, joint: Joint) { @joints[at] = joint }
+
+// The layers trade places, and the wiring stays where it is.
+pub fn Stack.swap_layers(edit self, a: Size, b: Size) { @layers.swap(a, b) }
+
+// The new layer is a cell of its own, in series, unless that would split a cell in two.
+pub fn Stack.add_below(edit self, at: Size, layer: Layer) {
+  joint: Joint = if @joints.get(at) == :same_cell { :same_cell } else { :series }
+  @layers.insert(at + 1, layer)
+  @joints.insert(at, joint)
+}
+
+// Keeps the looser of the layer's two joints, so that what was apart stays apart.
+pub fn Stack.remove_layer(edit self, at: Size) {
+  require at < @layers.size and @layers.size > 1
+
+  drops_upper = at == @joints.size or (at > 0 and Int(@joints[at]) > Int(@joints[at - 1]))
+  @layers.remove(at)
+  @joints.remove(if drops_upper { at - 1 } else { at })
+}
