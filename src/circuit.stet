@@ -1,0 +1,109 @@
+// Groups a stack's layers into cells and its cells into series groups, and finds their currents.
+//
+// Currents are in µA/cm², one for each unit of light that's absorbed.
+import ./stack { Joint }
+
+// The positions `first..end` in a list.
+pub data Span { first: Size, end: Size } where first < end
+
+pub fn Span.count(self) -> Size { @end - @first }
+
+pub fn Span.has(self, at: Int) -> Bool { @first <= at < @end }
+
+// `current` is what the cell could give by itself.
+pub data Cell { layers: Span, current: Int }
+
+// Cells in series, and the current that they deliver. A cell that's wired separately is a group of
+// one.
+pub data Group { cells: Span, current: Int }
+
+pub type Circuit { pub readonly cells: List<Cell>, pub readonly groups: List<Group> }
+  // A group delivers no more than any of its cells could give, and one of them could give no more.
+  claim every group in @groups { is_weakest(group.current, @cells, group.cells) }
+
+spec fn is_weakest(current: Int, cells: [Cell], span: Span) -> Bool {
+  span.end <= cells.size
+    and cells[span.first..span.end].all(cell => current <= cell.current)
+    and cells[span.first..span.end].any(cell => current == cell.current)
+}
+
+// The spans cover `0..count` in order, with no gap or overlap.
+spec fn covers(spans: [Span], count: Int) -> Bool {
+  (spans.last()?.end else 0) == count and every at in 0..spans.size {
+    spans[at].first == (if at == 0 { 0 } else { spans[at - 1].end }) and spans[at].end <= count
+  }
+}
+
+// There's no cut inside the span, and it ends at one or at the last item.
+spec fn is_uncut_run(span: Span, is_cut: [Bool]) -> Bool {
+  is_cut.get(span.end - 1) != false
+    and every at in span.first..span.end - 1 { is_cut.get(at) == false }
+}
+
+// Splits a row of items into runs. `is_cut` has an entry for each gap between two items.
+fn runs(is_cut: [Bool]) -> List<Span> {
+  claim covers(result, is_cut.size + 1)
+  claim every span in result { is_uncut_run(span, is_cut) }
+
+  var spans = List<Span>(), first = 0
+  for at, ends_run in is_cut {
+    invariant 0 <= first <= at and covers(spans, first)
+    invariant every span in spans { is_uncut_run(span, is_cut) }
+    invariant every gap in first..at { not is_cut[gap] }
+
+    if ends_run {
+      spans.push(Span { first, end: at + 1 })
+      first = at + 1
+    }
+  }
+
+  spans.push(Span { first, end: is_cut.size + 1 })
+  spans
+}
+
+fn in_series(cells: [Cell], span: Span) -> Group {
+  claim result.cells == span and is_weakest(result.current, cells, span)
+
+  weakest =
+    cells[span.first..span.end].min_by(cell => cell.current) else panic("a span isn't empty")
+  Group { cells: span, current: weakest.current }
+}
+
+// `absorbed` has each layer's total over all bands.
+pub fn Circuit.new(absorbed: [Int], joints: [Joint]) -> Circuit {
+  require absorbed.size == joints.size + 1
+
+  // Each layer is in exactly one cell, and each cell is in exactly one group.
+  claim covers(result.cells.map(cell => cell.layers), absorbed.size)
+  claim covers(result.groups.map(group => group.cells), result.cells.size)
+  claim every cell in result.cells {
+    cell.current == absorbed[cell.layers.first..cell.layers.end].sum()
+  }
+
+  cells = runs(joints.map(joint => joint != :same_cell))
+    .map(layers => Cell { layers, current: absorbed[layers.first..layers.end].sum() })
+  ends_group = cells[..cells.size - 1].map(cell => joints[cell.layers.end - 1] == :separate)
+  groups = runs(ends_group).map(span => in_series(cells, span))
+  Circuit { cells, groups }
+}
+
+pub fn Circuit.cell_of(self, layer: Size) -> Size {
+  @cells.find_where(cell => cell.layers.has(layer)) else panic("every layer is in a cell")
+}
+
+pub fn Circuit.group_of(self, cell: Size) -> Group {
+  @groups.first_where(group => group.cells.has(cell)) else panic("every cell is in a group")
+}
+
+// Whether this cell keeps another from giving all that it could. Cells that tie both do.
+pub fn Circuit.holds_back(self, cell: Size) -> Bool {
+  group = @group_of(cell)
+  @cells[cell].current == group.current
+    and @cells[group.cells.first..group.cells.end].any(other => other.current > group.current)
+}
+
+// The light that ends up as delivered current. In series, that current flows through every cell.
+pub fn Circuit.light_used(self) -> Int { @groups.sum(group => group.current * group.cells.count()) }
+
+// The light that's absorbed for nothing, because a weaker cell is in the way.
+pub fn Circuit.light_held_back(self) -> Int { @cells.sum(cell => cell.current) - @light_used() }
