@@ -1,0 +1,71 @@
+// Shines the spectrum on a stack: where each band ends up, and the currents that follow.
+import ./circuit { Circuit }
+import ./optics { Light, Passage, Transmittance }
+import ./stack { Layer, Stack }
+import ./workbook { Workbook }
+
+// `paths[band][layer]` is what became of a band in a layer.
+pub data Analysis { paths: List<List<Passage>>, circuit: Circuit }
+
+fn shares(book: Workbook, layers: [Layer], band: Size) -> List<Transmittance> {
+  layers.map(
+    layer => optics.transmittance(book.materials[layer.material].absorption[band], layer.thickness)
+  )
+}
+
+fn follow_bands(book: Workbook, layers: [Layer]) -> List<List<Passage>> {
+  List.filled_by(
+    book.bands.size,
+    band => optics.follow(book.bands[band].light, shares(book, layers, band)),
+  )
+}
+
+pub fn analyze(book: Workbook, stack: Stack) -> Analysis {
+  // No light appears or vanishes, in any band or layer.
+  claim result.paths.size == book.bands.size
+  claim every band, path in result.paths {
+    path.size == stack.layers.size and optics.is_conserved(book.bands[band].light, path)
+  }
+
+  paths = follow_bands(book, stack.layers)
+  absorbed = List.filled_by(stack.layers.size, layer => paths.sum(path => path[layer].absorbed))
+  Analysis { paths, circuit: Circuit.new(absorbed, stack.joints) }
+}
+
+// If two stacks are alike down to a layer, it absorbs the same in both, whatever lies below it and
+// however they're wired.
+pub proof fn lower_layers_are_ignored(book: Workbook, a: Stack, b: Stack, layer: Size, band: Size) {
+  require layer < a.layers.size and layer < b.layers.size and band < book.bands.size
+  require every at in 0..=layer { a.layers[at] == b.layers[at] }
+
+  claim if analyze(book, a) returns first {
+    if analyze(book, b) returns second {
+      first.paths[band][layer].absorbed == second.paths[band][layer].absorbed
+    }
+  }
+
+  optics.lower_shares_are_ignored(
+    book.bands[band].light,
+    shares(book, a.layers, band),
+    shares(book, b.layers, band),
+    layer,
+  )
+}
+
+// What's left of a band below the last layer.
+pub fn Analysis.escaped(self, band: Size) -> Light {
+  @paths[band].last()?.transmitted else panic("a stack has a layer")
+}
+
+// Where all the light ends up.
+pub data Budget { used: Int, held_back: Int, passed_through: Int }
+
+pub fn Budget.total(self) -> Int { @used + @held_back + @passed_through }
+
+pub fn Analysis.budget(self) -> Budget {
+  Budget {
+    used: @circuit.light_used(),
+    held_back: @circuit.light_held_back(),
+    passed_through: List.filled_by(@paths.size, band => @escaped(band)).sum(),
+  }
+}

@@ -1,0 +1,13 @@
+// Builds stacks of the sample's materials from generated values.
+import ./optics { Thickness }
+import ./stack { Joint, Layer, Stack }
+
+pub type SampleMaterial = Int where 0 <= it < 5
+pub data DrawnLayer { joint: Joint, material: SampleMaterial, thickness: Thickness }
+pub type DrawnLayers = List<DrawnLayer> where 1 <= it.size <= 6
+
+pub fn stack_of(drawn: DrawnLayers) -> Stack {
+  joined =
+    drawn.map(each => (each.joint, Layer { material: each.material, thickness: each.thickness }))
+  Stack.new("Drawn", joined[0].1, joined[1..])
+}
