@@ -1,0 +1,33 @@
+// Runs the view on the sample workbook, with no terminal.
+import extra/term_ui as ui
+import ./app { App }
+import ./sample
+import ./view
+
+pub const up = "\x1b[A"
+pub const down = "\x1b[B"
+pub const right = "\x1b[C"
+pub const left = "\x1b[D"
+
+pub data Driver { app: App, session: ui.Session, screen: Text = "" }
+
+// Types into a program that has just started.
+pub fn after(keys: Str, size: (Int, Int) = (80, 24)) -> Driver {
+  var driver = Driver { app: App.new(sample.book()), session: ui.Session.new(size) }
+  driver.press(keys)
+  driver
+}
+
+pub fn Driver.press(edit self, keys: Str) {
+  @session.send_keys(keys, uses_alt: false)
+  @screen = render(edit @session, edit @app)
+}
+
+fn render(edit session: ui.Session, edit state: App) -> Text {
+  session.render((edit provider) => with ui.View = edit provider { view.show(edit state) }).text()
+}
+
+// Whether a row has this text, with each run of spaces counted as one.
+pub fn Driver.shows(self, text: Str) -> Bool {
+  @screen.lines().any(line => line.words().list().join(" ").contains(text))
+}

@@ -1,0 +1,53 @@
+// The colors and small shapes that the pages are drawn with.
+import extra/tui { Color, Run, Style }
+import ./workbook { Wavelength }
+
+pub const muted = Style { dim: true }
+pub const strong = Style { bold: true }
+
+// Bands that the eye can't see are drawn as purple and as fading reds.
+pub table band_color(wavelength: Wavelength) -> Color {
+  1..=399   => :numbered(135)
+  400..=439 => :numbered(99)
+  440..=484 => :numbered(33)
+  485..=509 => :numbered(44)
+  510..=564 => :numbered(40)
+  565..=589 => :numbered(220)
+  590..=624 => :numbered(208)
+  625..=699 => :numbered(202)
+  700..=799 => :numbered(196)
+  800..=999 => :numbered(167)
+  else      => :numbered(138)
+}
+
+pub fn run(text: Str, style: Style = Style {}) -> Run { Run { text, style } }
+
+// Pads or cuts the text to exactly this many columns.
+pub fn fitted(text: Str, width: Size) -> Text {
+  shown = tui.truncate(text, width)
+  shown + " ".repeat(width - tui.display_width(shown))
+}
+
+pub fn centered(text: Str, width: Size) -> Text {
+  fitted(" ".repeat(max(width - tui.display_width(text), 0) / 2) + text, width)
+}
+
+// A ray that's as wide as its share of an odd `width`. Any light at all leaves a thread.
+pub fn beam(light: Int, full: Int, width: Size) -> Text {
+  if light == 0 { return centered("", width) }
+  columns = (light * width + full / 2) / full
+  shape = match columns {
+    0 => if light * width * 5 >= full { "┃" } else { "│" }
+    _ if columns % 2 == 1 => "█".repeat(columns)
+    else => "▐{"█".repeat(columns - 1)}▌"
+  }
+
+  centered(shape, width)
+}
+
+// The range of items to show when there's room for only some, with the selected one in the middle.
+pub fn window(count: Size, selected: Size, room: Int) -> (Size, Size) {
+  shown = min(max(room, 1), count)
+  first = (selected - shown / 2).clamp(0, count - shown)
+  (first, first + shown)
+}

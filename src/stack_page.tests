@@ -1,0 +1,24 @@
+import ./driver { after, down, left, right, up }
+
+test "each band's column adds up to the light that came in" {
+  page = after("")
+  expect page.shows("Light in 1400 5100 6700 7300 6800 6400 4400 5400 16000")
+  expect page.shows("▸A Perovskite 600 nm 1400 5100 6645 6406 4035 · · · ·")
+  expect page.shows("B Silicon 180 µm · · 55 894 2765 6400 4153 1351 ·")
+  expect page.shows("Passed through 0 0 0 0 0 0 247 4049 16000")
+}
+
+test "the arrows follow a band down, and stop at the edges" {
+  expect after("{right.repeat(6)}{down}{down}")
+    .shows("950 nm in layer 2 of 2: 4400 in = 4153 absorbed + 247 transmitted")
+  expect after("{left}{up}").shows("350 nm in layer 1 of 2")
+}
+
+test "bands that don't fit scroll into view" {
+  expect after(right.repeat(8), size: (50, 24)).shows("Band, nm (6-9 of 9) 850 950 1050 1450")
+}
+
+test "going to a shorter stack keeps a layer selected" {
+  page = after("]]{down}{down}[")
+  expect page.shows("Separate tandem (2 of 3)") and page.shows("▸B Silicon")
+}

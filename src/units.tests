@@ -1,0 +1,11 @@
+test "a thickness is shown exactly, in the unit that suits it" {
+  expect thickness(999) == "999 nm" and thickness(1000) == "1 µm"
+  expect thickness(180_000) == "180 µm" and thickness(1_000_001) == "1.000001 mm"
+}
+
+expect current(15_018) == "15.018" and current(0) == "0.000"
+
+expect cell_name(0) == "A"
+  and cell_name(25) == "Z"
+  and cell_name(26) == "AA"
+  and cell_name(702) == "AAA"
