@@ -95,11 +95,36 @@ pub fn Circuit.group_of(self, cell: Size) -> Group {
   @groups.first_where(group => group.cells.has(cell)) else panic("every cell is in a group")
 }
 
-// Whether this cell keeps another from giving all that it could. Cells that tie both do.
-pub fn Circuit.holds_back(self, cell: Size) -> Bool {
-  group = @group_of(cell)
-  @cells[cell].current == group.current
-    and @cells[group.cells.first..group.cells.end].any(other => other.current > group.current)
+// The cells that keep another in this group from giving all that it could.
+pub fn Circuit.holding_back(self, group: Group) -> List<Size> {
+  require @groups.has(group)
+
+  // A cell is blamed just when none in its group is weaker, and one is stronger.
+  claim every at: Size {
+    result.has(at)
+      == (group.cells.has(at)
+        and @cells[group.cells.first..group.cells.end].all(
+          other => other.current >= @cells[at].current
+        )
+        and @cells[group.cells.first..group.cells.end].any(
+          other => other.current > @cells[at].current
+        ))
+  }
+
+  var blamed = List<Size>()
+  if @cells[group.cells.first..group.cells.end].all(cell => cell.current == group.current) {
+    return blamed
+  }
+
+  for at in group.cells.first..group.cells.end {
+    invariant every cell: Size {
+      blamed.has(cell) == (group.cells.first <= cell < at and @cells[cell].current == group.current)
+    }
+
+    if @cells[at].current == group.current { blamed.push(at) }
+  }
+
+  blamed
 }
 
 // The light that ends up as delivered current. In series, that current flows through every cell.

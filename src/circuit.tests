@@ -1,6 +1,8 @@
 fn Circuit.delivered(self) -> List<Int> { @groups.map(group => group.current) }
 
-fn Circuit.blamed(self) -> List<Bool> { List.filled_by(@cells.size, cell => @holds_back(cell)) }
+fn Circuit.blamed(self) -> List<Bool> {
+  List.filled_by(@cells.size, cell => @holding_back(@group_of(cell)).has(cell))
+}
 
 test "the layers of a cell add up, and a series group gives its weakest cell's current" {
   circuit = Circuit.new([5, 7, 9, 2], [:same_cell, :series, :separate])

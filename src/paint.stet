@@ -45,6 +45,18 @@ pub fn beam(light: Int, full: Int, width: Size) -> Text {
   centered(shape, width)
 }
 
+// A bar that's solid for what's used and hollow for what's held back. `full` fills the width.
+pub fn bar(used: Int, held_back: Int, full: Int, width: Size, style: Style) -> List<Run> {
+  if full == 0 { return [run(" ".repeat(width))] }
+  solid = (used * width + full / 2) / full
+  end = ((used + held_back) * width + full / 2) / full
+  [
+    run("■".repeat(solid), style),
+    run("□".repeat(end - solid), Style { color: :yellow }),
+    run(" ".repeat(width - end)),
+  ]
+}
+
 // The range of items to show when there's room for only some, with the selected one in the middle.
 pub fn window(count: Size, selected: Size, room: Int) -> (Size, Size) {
   shown = min(max(room, 1), count)

@@ -2,10 +2,20 @@
 import extra/term_ui as ui
 import ./analysis { analyze }
 import ./app { App }
+import ./currents_chart
 import ./light_diagram
 
 pub fn show(app: App, columns: Size, rows: Size) {
-  light_diagram.show(app, analyze(app.book.value, app.stack()), columns, rows)
+  results = analyze(app.book.value, app.stack())
+  cell_rows = min(results.circuit.cells.size, max(rows / 5, 1))
+  light_diagram.show(
+    app,
+    results,
+    columns,
+    max(rows - 1 - cell_rows - currents_chart.caption_rows, 0),
+  )
+  ui.separator()
+  currents_chart.show(app, results, columns, cell_rows)
 }
 
 pub fn keys(edit app: App) {

@@ -22,3 +22,17 @@ test "going to a shorter stack keeps a layer selected" {
   page = after("]]{down}{down}[")
   expect page.shows("Separate tandem (2 of 3)") and page.shows("▸B Silicon")
 }
+
+test "the cell that holds back its series group is marked" {
+  page = after("")
+  expect page.shows("┌A Perovskite ■■■■■■■■■■■■■■■■□□□□□□□□ 23.586 15.618")
+  expect page.shows("└B Silicon ■■■■■■■■■■■■■■■■ 15.618 15.618 ◀ weakest")
+  expect page.screen.count("weakest") == 1
+  expect page.shows("52.5% is used, 13.4% is held back and 34.1% passes through.")
+}
+
+test "cells that are wired separately deliver all that they could" {
+  page = after("]")
+  expect page.shows("23.586 23.586") and not page.shows("weakest")
+  expect page.shows("Cell A is wired by itself, and delivers 23.586 mA/cm².")
+}

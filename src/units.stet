@@ -16,6 +16,10 @@ pub fn thickness(nanometers: Thickness) -> Text {
 // In mA/cm², with nothing rounded away.
 pub fn current(microamps: Int) -> Text { Thousandths.units(microamps).text() }
 
+pub fn percent(part: Int, whole: Int) -> Text {
+  if whole == 0 { "-" } else { "{(100.0 * F64(part) / F64(whole)).to_fixed(1)}%" }
+}
+
 // Cells are lettered from the top, as a spreadsheet's columns are.
 pub fn cell_name(cell: Size) -> Text {
   letter = Char('A' + u8(cell % 26))

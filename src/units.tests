@@ -9,3 +9,5 @@ expect cell_name(0) == "A"
   and cell_name(25) == "Z"
   and cell_name(26) == "AA"
   and cell_name(702) == "AAA"
+
+expect percent(1, 3) == "33.3%" and percent(0, 0) == "-"

@@ -11,7 +11,6 @@ const common_help: List<(Text, Text)> = [("q", "quit")]
 pub fn show(edit app: App) {
   ui.column(padding: (1, 0), () => {
     title_bar(app)
-    ui.separator()
     ui.with_size((columns, rows) => stack_page.show(app, columns, rows))
     key_help(stack_page.help + common_help)
   })

@@ -1,0 +1,59 @@
+// A bar for each cell's current, which shows how much of it is delivered and which cell is to
+// blame.
+import extra/term_ui as ui
+import extra/tui { Style }
+import ./analysis { Analysis }
+import ./app { App }
+import ./circuit { Circuit, Span }
+import ./paint { fitted, muted, run, strong }
+import ./units
+import ./wording
+
+const label_width = 22
+const number_width = 11
+const blame = " ◀ weakest"
+
+// The rows that aren't a cell.
+pub const caption_rows = 3
+
+fn bracket(group: Span, cell: Size) -> Str {
+  match (cell == group.first, cell == group.end - 1) {
+    (true, true) => "─"
+    (true, false) => "┌"
+    (false, false) => "├"
+    (false, true) => "└"
+  }
+}
+
+fn cell_row(app: App, circuit: Circuit, at: Size, scale: Int, bar_width: Size) {
+  (cell, group) = (circuit.cells[at], circuit.group_of(at))
+  is_blamed = circuit.holding_back(group).has(at)
+  color = Style { color: if is_blamed { :red } else { :green } }
+  name = "{bracket(group.cells, at)}{units.cell_name(at)} {wording.materials(app.book.value, app.stack(), cell)}"
+  label =
+    run(fitted(name, label_width - 1) + " ", Style { bold: cell.layers.has(app.cursor.layer) })
+  bar = paint.bar(group.current, cell.current - group.current, scale, bar_width, color)
+  numbers = [cell.current, group.current].map(
+    current => " {units.current(current)}".pad_start(number_width)
+  )
+  ui.styled_text(
+    [label] + bar + [run(numbers.join("")), run(if is_blamed { blame } else { "" }, color)],
+    wraps: false,
+  )
+}
+
+// Shows as many cells as `cell_rows` allows, around the selected one.
+pub fn show(app: App, analysis: Analysis, columns: Size, cell_rows: Size) {
+  circuit = analysis.circuit
+  bar_width = max(columns - label_width - 2 * number_width - blame.char_count(), 0)
+  headings = "Could give".pad_start(number_width) + "Delivers".pad_start(number_width)
+  ui.label(fitted("Current, mA/cm²", label_width + bar_width) + headings, style: strong)
+
+  scale = circuit.cells.map(cell => cell.current).max() else panic("a stack has a cell")
+  selected = circuit.cell_of(app.cursor.layer)
+  (first, end) = paint.window(circuit.cells.size, selected, cell_rows)
+  for at in first..end { cell_row(app, circuit, at, scale, bar_width) }
+
+  ui.label(wording.verdict(circuit, circuit.group_of(selected)))
+  ui.label(wording.budget(analysis.budget()), style: muted)
+}
