@@ -1,11 +1,22 @@
 // The state of the interface, and what the user can do to it. It knows nothing about the screen.
+import ./optics { Thickness }
 import ./stack { Layer, Stack }
 import ./workbook { Workbook }
 
 // What's selected.
 pub data Cursor { stack: Size = 0, layer: Size = 0, band: Size = 0 }
 
-pub type App { pub readonly book: Frozen<Workbook>, pub readonly cursor: Cursor = Cursor {} }
+// The cursor is where the change was made, so that undoing it shows what was undone.
+type Version { book: Frozen<Workbook>, cursor: Cursor }
+
+pub type App {
+  pub readonly book: Frozen<Workbook>,
+  pub readonly cursor: Cursor = Cursor {},
+  // The answer to the last key, if it needs one.
+  pub notice: Text = "",
+  past: List<Version> = [],
+  undone: List<Version> = [],
+}
 
 pub fn App.new(take book: Workbook) -> App { App { book: Frozen.of(book) } }
 
@@ -18,4 +29,82 @@ pub fn App.move(edit self, stacks: Int = 0, layers: Int = 0, bands: Int = 0) {
   @cursor.stack = (@cursor.stack + stacks).clamp(0, @book.stacks.size - 1)
   @cursor.layer = (@cursor.layer + layers).clamp(0, @stack().layers.size - 1)
   @cursor.band = (@cursor.band + bands).clamp(0, @book.bands.size - 1)
+}
+
+// Every edit comes through here. One that fails changes nothing.
+fn App.change<E>(edit self, apply: fn(edit Workbook) fails E) {
+  var draft = copy @book.value
+  apply(edit draft)
+  if draft == @book.value { return }
+
+  @past.push(Version { book: @book, cursor: @cursor })
+  @undone.clear()
+  @book = Frozen.of(draft)
+  @move()  // What was selected may be gone.
+}
+
+pub fn App.undo(edit self) {
+  version = @past.pop() else return @say("There's nothing to undo.")
+  @undone.push(@restore(version))
+}
+
+pub fn App.redo(edit self) {
+  version = @undone.pop() else return @say("There's nothing to redo.")
+  @past.push(@restore(version))
+}
+
+// Returns the version that this one replaces.
+fn App.restore(edit self, version: Version) -> Version {
+  replaced = Version { book: replace(edit @book, version.book), cursor: version.cursor }
+  @cursor = version.cursor
+  @move()
+  replaced
+}
+
+fn App.say(edit self, notice: Str) { @notice = notice }
+
+// `apply` is given the selected stack, and the position of the selected layer.
+fn App.change_stack(edit self, apply: fn(edit Stack, Size)) {
+  cursor = @cursor
+  var draft = copy @stack()
+  apply(edit draft, cursor.layer)
+  @change((edit book) => book.set_stack(cursor.stack, draft))
+}
+
+// Moves the selected layer down by one place, or up for -1.
+pub fn App.reorder(edit self, step: Int) {
+  to = @cursor.layer + step
+  if not 0 <= to < @stack().layers.size { return }
+  @change_stack((edit draft, at) => draft.swap_layers(at, to))
+  @move(layers: step)
+}
+
+pub fn App.set_thickness(edit self, thickness: Thickness) {
+  @change_stack((edit draft, at) => draft.set_thickness(at, thickness))
+}
+
+// One in the second digit, so that a key suits a film as well as a wafer.
+fn thickness_step(thickness: Int) -> Int { Int(10).pow(max("{thickness}".size - 2, 0)) }
+
+pub fn App.thicken(edit self) {
+  now = @layer().thickness
+  if now == optics.thickest { return @say("A layer can't be any thicker.") }
+  @set_thickness((now + 1).round_up(thickness_step(now)))
+}
+
+pub fn App.thin(edit self) {
+  less = Thickness.of(@layer().thickness - 1) else return @say("A layer can't be any thinner.")
+  @set_thickness(less - less % thickness_step(less))
+}
+
+// Changes the joint below the selected layer. The last layer has only the one above it.
+pub fn App.rewire(edit self) {
+  if @stack().joints.is_empty() { return @say("There's no other layer to wire this one to.") }
+  joint = min(@cursor.layer, @stack().joints.size - 1)
+  @change_stack((edit draft, _) => draft.set_joint(joint, draft.joints[joint].next()))
+}
+
+pub fn App.remove_layer(edit self) {
+  if @stack().layers.size == 1 { return @say("A stack needs at least one layer.") }
+  @change_stack((edit draft, at) => draft.remove_layer(at))
 }

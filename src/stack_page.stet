@@ -25,6 +25,20 @@ pub fn keys(edit app: App) {
   if ui.is_pressed(:right) { app.move(bands: 1) }
   if ui.is_pressed(:char('[')) { app.move(stacks: -1) }
   if ui.is_pressed(:char(']')) { app.move(stacks: 1) }
+  if ui.is_pressed(:char('k')) or ui.is_pressed(:up, mods: :shift) { app.reorder(-1) }
+  if ui.is_pressed(:char('j')) or ui.is_pressed(:down, mods: :shift) { app.reorder(1) }
+  if ui.is_pressed(:char('+')) or ui.is_pressed(:char('=')) { app.thicken() }
+  if ui.is_pressed(:char('-')) { app.thin() }
+  if ui.is_pressed(:char('w')) { app.rewire() }
+  if ui.is_pressed(:char('d')) { app.remove_layer() }
 }
 
-pub const help: List<(Text, Text)> = [("↑↓", "layer"), ("←→", "band"), ("[ ]", "stack")]
+pub const help: List<(Text, Text)> = [
+  ("↑↓", "layer"),
+  ("←→", "band"),
+  ("k j", "move up/down"),
+  ("+ -", "thickness"),
+  ("w", "wiring"),
+  ("d", "delete"),
+  ("[ ]", "stack"),
+]

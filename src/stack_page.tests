@@ -36,3 +36,35 @@ test "cells that are wired separately deliver all that they could" {
   expect page.shows("23.586 23.586") and not page.shows("weakest")
   expect page.shows("Cell A is wired by itself, and delivers 23.586 mA/cm².")
 }
+
+test "silicon on top leaves the perovskite in the dark" {
+  page = after(each("j", "{down}k"))
+  expect page.shows("A Silicon 180 µm") and page.shows("B Perovskite 600 nm")
+  expect page.shows("Cell B holds series group A-B back to 0.000 mA/cm².")
+  expect after("jj").shows("▸B Perovskite") and after("k").shows("▸A Perovskite")
+}
+
+test "+ and - step the second digit of a thickness, as far as its limits" {
+  expect after("+").app.layer().thickness == 610
+  expect after("{down}-").app.layer().thickness == 170_000
+  expect after("{down}{"-".repeat(9)}").app.layer().thickness == 99_000
+
+  var page = after("")
+  page.app.set_thickness(2)
+  page.press("--")
+  expect page.app.layer().thickness == 1 and page.shows("can't be any thinner")
+  page.app.set_thickness(9_999_999)
+  page.press("++")
+  expect page.app.layer().thickness == 10_000_000 and page.shows("can't be any thicker")
+}
+
+test "w goes from series to separate to one cell" {
+  expect after("w").shows("Cell A is wired by itself, and delivers 23.586")
+  expect after("{down}ww").shows("Cell A is wired by itself, and delivers 39.204")
+  expect after("www").screen == after("").screen
+}
+
+test "the only layer can't be deleted or wired" {
+  expect after("dd").shows("▸A Silicon") and after("dd").shows("needs at least one layer")
+  expect after("dw").shows("no other layer") and not after("dw{up}").shows("no other layer")
+}

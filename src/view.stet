@@ -5,17 +5,26 @@ import ./app { App }
 import ./paint { muted, run, strong }
 import ./stack_page
 
-const common_help: List<(Text, Text)> = [("q", "quit")]
+const common_help: List<(Text, Text)> = [("u U", "undo/redo"), ("q", "quit")]
 
 // This runs again after every key or timer, so change the state only inside a handler.
 pub fn show(edit app: App) {
   ui.column(padding: (1, 0), () => {
     title_bar(app)
     ui.with_size((columns, rows) => stack_page.show(app, columns, rows))
+    ui.text(app.notice, style: Style { color: :yellow })
     key_help(stack_page.help + common_help)
   })
 
+  // A notice lasts until the next key.
+  ui.intercept_keys(_ => {
+    app.notice.clear()
+    false
+  })
+
   stack_page.keys(edit app)
+  if ui.is_pressed(:char('u')) { app.undo() }
+  if ui.is_pressed(:char('U')) { app.redo() }
   if ui.is_pressed(:char('q')) { ui.quit() }
 }
 

@@ -31,3 +31,9 @@ pub fn Workbook.new(
 
   Workbook { bands, materials, stacks }
 }
+
+pub fn Workbook.set_stack(edit self, at: Size, take changed: Stack) {
+  require changed.layers.all(layer => layer.material < @materials.size)
+
+  @stacks[at] = changed
+}
