@@ -1,7 +1,11 @@
 // The state of the interface, and what the user can do to it. It knows nothing about the screen.
+import unicode
 import ./optics { Thickness }
 import ./stack { Layer, Stack }
+import ./units
 import ./workbook { Workbook }
+
+part questions
 
 // What's selected.
 pub data Cursor { stack: Size = 0, layer: Size = 0, band: Size = 0 }
@@ -14,6 +18,7 @@ pub type App {
   pub readonly cursor: Cursor = Cursor {},
   // The answer to the last key, if it needs one.
   pub notice: Text = "",
+  pub dialog: Dialog? = none,
   past: List<Version> = [],
   undone: List<Version> = [],
 }

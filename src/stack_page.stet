@@ -31,14 +31,21 @@ pub fn keys(edit app: App) {
   if ui.is_pressed(:char('-')) { app.thin() }
   if ui.is_pressed(:char('w')) { app.rewire() }
   if ui.is_pressed(:char('d')) { app.remove_layer() }
+  if ui.is_pressed(:char('t')) or ui.is_pressed(:enter) { app.ask(:thickness) }
+  if ui.is_pressed(:char('a')) { app.offer_materials(:new_layer) }
+  if ui.is_pressed(:char('m')) { app.offer_materials(:selected_layer) }
+  if ui.is_pressed(:char('n')) { app.ask(:new_stack) }
+  if ui.is_pressed(:char('r')) { app.ask(:stack_name) }
 }
 
 pub const help: List<(Text, Text)> = [
   ("↑↓", "layer"),
   ("←→", "band"),
   ("k j", "move up/down"),
-  ("+ -", "thickness"),
+  ("+ - t", "thickness"),
   ("w", "wiring"),
-  ("d", "delete"),
+  ("m", "material"),
+  ("a d", "add/delete"),
   ("[ ]", "stack"),
+  ("n r", "copy/rename"),
 ]

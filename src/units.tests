@@ -11,3 +11,25 @@ expect cell_name(0) == "A"
   and cell_name(702) == "AAA"
 
 expect percent(1, 3) == "33.3%" and percent(0, 0) == "-"
+
+test "a thickness reads back as it's shown" (nanometers: Thickness) {
+  expect read_thickness(thickness(nanometers)) == nanometers
+}
+
+expect read_thickness("350") == 350 and read_thickness("1.5UM") == 1500
+
+test "a thickness that's out of range or not whole is refused" {
+  typed = each(
+    "0",
+    "-5",
+    "0.5",
+    "1.0005 um",
+    "10.000001 mm",
+    "5 cm",
+    "nm",
+    "é",
+    "1.2.3",
+    "99999999999999999999",
+  )
+  expect read_thickness(typed) fails :thickness
+}

@@ -1,5 +1,6 @@
 // All that a student enters: one spectrum, the materials, and the stacks that are compared under
 // it.
+import unicode
 import ./optics { Absorption, Light }
 import ./stack { Stack }
 
@@ -36,4 +37,26 @@ pub fn Workbook.set_stack(edit self, at: Size, take changed: Stack) {
   require changed.layers.all(layer => layer.material < @materials.size)
 
   @stacks[at] = changed
+}
+
+pub table Refusal | message: Str {
+  name_taken      | "That name is taken."
+}
+
+fn is_same_name(a: Str, b: Str) -> Bool { unicode.name_key(a) == unicode.name_key(b) }
+
+// The copy goes just after the original.
+pub fn Workbook.copy_stack(edit self, at: Size, name: Str) {
+  if @stacks.any(other => is_same_name(other.name, name)) { fail Refusal.name_taken }
+  var twin = copy @stacks[at]
+  twin.name = name
+  @stacks.insert(at + 1, twin)
+}
+
+pub fn Workbook.rename_stack(edit self, at: Size, name: Str) {
+  if @stacks.find_where(other => is_same_name(other.name, name)) is some(holder) and holder != at {
+    fail Refusal.name_taken
+  }
+
+  @stacks[at].name = name
 }

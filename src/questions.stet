@@ -1,0 +1,73 @@
+// What the dialogs ask, and what their answers do.
+part of app
+
+// Each is about what the cursor has selected.
+pub table Question | title: Str {
+  thickness        | "Thickness, such as 350 nm, 1.5 um or 0.2 mm"
+  new_stack        | "Name for a copy of this stack"
+  stack_name       | "Name of this stack"
+}
+
+// `problem` says why the last answer was refused.
+pub data Prompt { question: Question, typed: Text = "", problem: Text = "" }
+
+pub type MaterialUse = new_layer | selected_layer
+pub data Picker { purpose: MaterialUse, material: Size }
+
+pub type Dialog = prompt(Prompt) | picker(Picker)
+
+pub fn App.ask(edit self, question: Question) { @dialog = :prompt(Prompt { question }) }
+
+// The value that an answer would replace.
+pub fn App.present_answer(self, question: Question) -> Text {
+  match question {
+    :thickness => units.thickness(@layer().thickness)
+    :stack_name => @stack().name
+    :new_stack => ""
+  }
+}
+
+// A blank answer changes nothing, and one that's refused stays to be corrected.
+pub fn App.answer(edit self, prompt: Prompt) {
+  @dialog = none
+  typed = unicode.trim(prompt.typed)
+  if typed.is_empty() { return }
+  @apply_answer(prompt.question, typed) catch e {
+    problem = match e {
+      units.Unreadable(number) => number.message
+      workbook.Refusal(refusal) => refusal.message
+    }
+
+    @dialog = :prompt(Prompt { ..prompt, problem })
+  }
+}
+
+fn App.apply_answer(edit self, question: Question, typed: Str) {
+  at = @cursor
+  match question {
+    :thickness => @set_thickness(units.read_thickness(typed))
+    :stack_name => @change((edit book) => book.rename_stack(at.stack, typed))
+    :new_stack => {
+      @change((edit book) => book.copy_stack(at.stack, typed))
+      @move(stacks: 1)
+    }
+  }
+}
+
+pub fn App.offer_materials(edit self, purpose: MaterialUse) {
+  @dialog = :picker(Picker { purpose, material: @layer().material })
+}
+
+const new_layer_thickness = 500
+
+pub fn App.pick(edit self, picker: Picker) {
+  @dialog = none
+  match picker.purpose {
+    :selected_layer => @change_stack((edit draft, at) => draft.set_material(at, picker.material))
+    :new_layer => {
+      layer = Layer { material: picker.material, thickness: new_layer_thickness }
+      @change_stack((edit draft, at) => draft.add_below(at, layer))
+      @move(layers: 1)
+    }
+  }
+}
