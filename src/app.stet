@@ -1,5 +1,6 @@
 // The state of the interface, and what the user can do to it. It knows nothing about the screen.
 import unicode
+import ./matching { Suggestion }
 import ./optics { Thickness }
 import ./stack { Layer, Stack }
 import ./units

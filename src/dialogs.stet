@@ -1,14 +1,18 @@
 // The boxes that open over a page. While one is open, it takes every key.
+import unicode
 import extra/term_ui as ui
 import extra/tui { Style }
 import ./app { App, Picker, Prompt }
+import ./matching { Suggestion, Trial }
 import ./paint { muted }
+import ./units
 
 pub fn show(edit app: App) {
   dialog = app.dialog else return
   match dialog {
     :prompt(prompt) => prompt_dialog(edit app, prompt)
     :picker(picker) => picker_dialog(edit app, picker)
+    :suggestion(suggestion) => suggestion_dialog(edit app, suggestion)
   }
 }
 
@@ -45,5 +49,33 @@ fn picker_dialog(edit app: App, take picker: Picker) {
 
     if ui.is_pressed(:enter) { app.pick(picker) } else { app.dialog = :picker(picker) }
     footer(edit app, "chooses")
+  })
+}
+
+fn trial_row(title: Str, trial: Trial) -> List<Text> {
+  [
+    title,
+    units.thickness(trial.thickness),
+    units.current(trial.own),
+    units.current(trial.others),
+    units.current(trial.delivered()),
+  ]
+}
+
+fn suggestion_dialog(edit app: App, suggestion: Suggestion) {
+  title = "Matching thickness for {app.book.materials[app.layer().material].name}"
+  ui.dialog("suggestion", title, width: :fixed(66), () => {
+    rows: List<List<Text>> = [
+      ["", "Thickness", "This cell", "Weakest other", "Delivered"],
+      trial_row("Now", suggestion.present),
+      trial_row("Matched", suggestion.matched),
+    ]
+
+    for line in unicode.format_table(rows, [:left, :right, :right, :right, :right]).lines() {
+      ui.label(line)
+    }
+
+    if ui.is_pressed(:enter) { app.accept(suggestion) }
+    footer(edit app, "uses it")
   })
 }

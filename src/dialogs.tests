@@ -34,3 +34,11 @@ test "a stack can't take another's name" {
   expect after(each("nseries TANDEM\r", "rTriple junction\r")).shows("That name is taken.")
   expect after("rSERIES tandem\r").shows("SERIES tandem (1 of 3)")
 }
+
+test "a matching thickness is shown, and used only after Enter" {
+  expect after("f").shows("Now 600 nm 23.586 15.618 15.618")
+  expect after("f").shows("Matched 291 nm 19.601 19.603 19.601")
+  expect after("f\x1b").screen == after("").screen
+  expect after("f\r").shows("▸A Perovskite 291 nm")
+  expect after("]f").shows("this cell isn't in series")
+}

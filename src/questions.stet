@@ -14,7 +14,7 @@ pub data Prompt { question: Question, typed: Text = "", problem: Text = "" }
 pub type MaterialUse = new_layer | selected_layer
 pub data Picker { purpose: MaterialUse, material: Size }
 
-pub type Dialog = prompt(Prompt) | picker(Picker)
+pub type Dialog = prompt(Prompt) | picker(Picker) | suggestion(Suggestion)
 
 pub fn App.ask(edit self, question: Question) { @dialog = :prompt(Prompt { question }) }
 
@@ -70,4 +70,17 @@ pub fn App.pick(edit self, picker: Picker) {
       @move(layers: 1)
     }
   }
+}
+
+pub fn App.suggest_thickness(edit self) {
+  suggestion = matching.suggest(@book.value, @stack(), @cursor.layer) catch reason {
+    return @say(reason.message)
+  }
+
+  @dialog = :suggestion(suggestion)
+}
+
+pub fn App.accept(edit self, suggestion: Suggestion) {
+  @dialog = none
+  @set_thickness(suggestion.matched.thickness)
 }

@@ -32,6 +32,7 @@ pub fn keys(edit app: App) {
   if ui.is_pressed(:char('w')) { app.rewire() }
   if ui.is_pressed(:char('d')) { app.remove_layer() }
   if ui.is_pressed(:char('t')) or ui.is_pressed(:enter) { app.ask(:thickness) }
+  if ui.is_pressed(:char('f')) { app.suggest_thickness() }
   if ui.is_pressed(:char('a')) { app.offer_materials(:new_layer) }
   if ui.is_pressed(:char('m')) { app.offer_materials(:selected_layer) }
   if ui.is_pressed(:char('n')) { app.ask(:new_stack) }
@@ -43,6 +44,7 @@ pub const help: List<(Text, Text)> = [
   ("←→", "band"),
   ("k j", "move up/down"),
   ("+ - t", "thickness"),
+  ("f", "find a match"),
   ("w", "wiring"),
   ("m", "material"),
   ("a d", "add/delete"),
