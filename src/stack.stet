@@ -55,3 +55,14 @@ pub fn Stack.remove_layer(edit self, at: Size) {
   @layers.remove(at)
   @joints.remove(if drops_upper { at - 1 } else { at })
 }
+
+// This stack, once a material that it doesn't use has left the list.
+pub fn Stack.renumbered_without(self, material: Size) -> Stack {
+  layers = @layers.map(layer => if layer.material > material {
+    Layer { ..layer, material: layer.material - 1 }
+  } else {
+    layer
+  })
+
+  Stack { ..self, layers }
+}
