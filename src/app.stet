@@ -6,10 +6,21 @@ import ./stack { Layer, Stack }
 import ./units
 import ./workbook { Workbook }
 
-part questions
+part inputs, questions
 
-// What's selected.
-pub data Cursor { stack: Size = 0, layer: Size = 0, band: Size = 0 }
+pub table Page | title: Str {
+  stack        | "Stack"
+  inputs       | "Light and materials"
+}
+
+// What's selected. `column` is in the table of inputs.
+pub data Cursor {
+  page: Page = :stack,
+  stack: Size = 0,
+  layer: Size = 0,
+  band: Size = 0,
+  column: Size = 1,
+}
 
 // The cursor is where the change was made, so that undoing it shows what was undone.
 type Version { book: Frozen<Workbook>, cursor: Cursor }
@@ -31,10 +42,16 @@ pub fn App.stack(self) -> read Stack { @book.stacks[@cursor.stack] }
 pub fn App.layer(self) -> Layer { @stack().layers[@cursor.layer] }
 
 // Moves the selection by these steps. It stops at the ends.
-pub fn App.move(edit self, stacks: Int = 0, layers: Int = 0, bands: Int = 0) {
+pub fn App.move(edit self, stacks: Int = 0, layers: Int = 0, bands: Int = 0, columns: Int = 0) {
   @cursor.stack = (@cursor.stack + stacks).clamp(0, @book.stacks.size - 1)
   @cursor.layer = (@cursor.layer + layers).clamp(0, @stack().layers.size - 1)
   @cursor.band = (@cursor.band + bands).clamp(0, @book.bands.size - 1)
+  last_column = first_material_column + @book.materials.size - 1
+  @cursor.column = (@cursor.column + columns).clamp(0, last_column)
+}
+
+pub fn App.turn_page(edit self, step: Int) {
+  @cursor.page = Page.all[(Int(@cursor.page) + step).floor_mod(Page.all.size)]
 }
 
 // Every edit comes through here. One that fails changes nothing.
@@ -74,6 +91,8 @@ fn App.change_stack(edit self, apply: fn(edit Stack, Size)) {
   cursor = @cursor
   var draft = copy @stack()
   apply(edit draft, cursor.layer)
+
+  // allow(slow-guard): It looks through one stack, once for each key.
   @change((edit book) => book.set_stack(cursor.stack, draft))
 }
 

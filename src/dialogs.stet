@@ -2,7 +2,7 @@
 import unicode
 import extra/term_ui as ui
 import extra/tui { Style }
-import ./app { App, Picker, Prompt }
+import ./app { App, Picker, Prompt, Question, field_in }
 import ./matching { Suggestion, Trial }
 import ./paint { muted }
 import ./units
@@ -21,8 +21,25 @@ fn footer(edit app: App, action: Str) {
   if ui.is_pressed(:escape) { app.dialog = none }
 }
 
+fn prompt_title(app: App, question: Question) -> Text {
+  wavelength = app.book.bands[app.cursor.band].wavelength
+  match question {
+    :thickness => "Thickness, such as 350 nm, 1.5 um or 0.2 mm"
+    :new_stack => "Name for a copy of this stack"
+    :stack_name => "Name of this stack"
+    :new_band => "Wavelength of the new band, in nm"
+    :new_material => "Name of the new material"
+    :material_name(_) => "Name of this material"
+    :entry => match field_in(app.cursor.column) {
+      :wavelength => "Wavelength, in nm"
+      :light => "Light at {wavelength} nm, in whole units"
+      :absorption(material) => "{app.book.materials[material].name} at {wavelength} nm, per cm"
+    }
+  }
+}
+
 fn prompt_dialog(edit app: App, take prompt: Prompt) {
-  ui.dialog("prompt", prompt.question.title, width: :fixed(56), () => {
+  ui.dialog("prompt", prompt_title(app, prompt.question), width: :fixed(56), () => {
     is_entered =
       ui.text_input("answer", edit prompt.typed, placeholder: app.present_answer(prompt.question))
     if not prompt.problem.is_empty() { ui.text(prompt.problem, style: Style { color: :red }) }

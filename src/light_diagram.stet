@@ -64,12 +64,7 @@ fn Grid.wavelengths(self, app: App) {
 fn Grid.slab(self, app: App, analysis: Analysis, at: Size) {
   layer = app.stack().layers[at]
   is_selected = at == app.cursor.layer
-  style = Style {
-    color: :numbered(255),
-    background: :numbered(if is_selected { 24 } else { 238 }),
-    bold: is_selected,
-  }
-
+  style = if is_selected { paint.selected } else { paint.slab }
   cell = units.cell_name(analysis.circuit.cell_of(at))
   name = "{if is_selected { "▸" } else { " " }}{cell} {app.book.materials[layer.material].name}"
   thickness = " {units.thickness(layer.thickness)} "

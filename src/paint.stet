@@ -4,6 +4,8 @@ import ./workbook { Wavelength }
 
 pub const muted = Style { dim: true }
 pub const strong = Style { bold: true }
+pub const selected = Style { color: :numbered(255), background: :numbered(24), bold: true }
+pub const slab = Style { color: :numbered(255), background: :numbered(238) }
 
 // Bands that the eye can't see are drawn as purple and as fading reds.
 pub table band_color(wavelength: Wavelength) -> Color {
@@ -26,6 +28,10 @@ pub fn run(text: Str, style: Style = Style {}) -> Run { Run { text, style } }
 pub fn fitted(text: Str, width: Size) -> Text {
   shown = tui.truncate(text, width)
   shown + " ".repeat(width - tui.display_width(shown))
+}
+
+pub fn right_aligned(text: Str, width: Size) -> Text {
+  fitted(" ".repeat(max(width - tui.display_width(text), 0)) + text, width)
 }
 
 pub fn centered(text: Str, width: Size) -> Text {
@@ -57,9 +63,9 @@ pub fn bar(used: Int, held_back: Int, full: Int, width: Size, style: Style) -> L
   ]
 }
 
-// The range of items to show when there's room for only some, with the selected one in the middle.
-pub fn window(count: Size, selected: Size, room: Int) -> (Size, Size) {
+// The range of items to show when there's room for only some, with the chosen one in the middle.
+pub fn window(count: Size, chosen: Size, room: Int) -> (Size, Size) {
   shown = min(max(room, 1), count)
-  first = (selected - shown / 2).clamp(0, count - shown)
+  first = (chosen - shown / 2).clamp(0, count - shown)
   (first, first + shown)
 }

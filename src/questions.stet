@@ -1,12 +1,15 @@
 // What the dialogs ask, and what their answers do.
 part of app
 
-// Each is about what the cursor has selected.
-pub table Question | title: Str {
-  thickness        | "Thickness, such as 350 nm, 1.5 um or 0.2 mm"
-  new_stack        | "Name for a copy of this stack"
-  stack_name       | "Name of this stack"
-}
+// Most are about what the cursor has selected.
+pub type Question =
+  | thickness
+  | new_stack
+  | stack_name
+  | entry
+  | new_band
+  | new_material
+  | material_name(Size)
 
 // `problem` says why the last answer was refused.
 pub data Prompt { question: Question, typed: Text = "", problem: Text = "" }
@@ -16,14 +19,18 @@ pub data Picker { purpose: MaterialUse, material: Size }
 
 pub type Dialog = prompt(Prompt) | picker(Picker) | suggestion(Suggestion)
 
-pub fn App.ask(edit self, question: Question) { @dialog = :prompt(Prompt { question }) }
+pub fn App.ask(edit self, question: Question, typed: Str = "") {
+  @dialog = :prompt(Prompt { question, typed })
+}
 
 // The value that an answer would replace.
 pub fn App.present_answer(self, question: Question) -> Text {
   match question {
     :thickness => units.thickness(@layer().thickness)
     :stack_name => @stack().name
-    :new_stack => ""
+    :entry => @entry(@cursor.band, @cursor.column)
+    :material_name(material) => @book.materials[material].name
+    :new_stack | :new_band | :new_material => ""
   }
 }
 
@@ -51,6 +58,10 @@ fn App.apply_answer(edit self, question: Question, typed: Str) {
       @change((edit book) => book.copy_stack(at.stack, typed))
       @move(stacks: 1)
     }
+    :entry => @set_entry(typed)
+    :new_band => @add_band(typed)
+    :new_material => @add_material(typed)
+    :material_name(material) => @change((edit book) => book.rename_material(material, typed))
   }
 }
 

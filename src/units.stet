@@ -1,5 +1,6 @@
 // Quantities as people read and type them.
-import ./optics { Thickness }
+import ./optics { Absorption, Light, PerCm, Thickness }
+import ./workbook { Wavelength }
 
 type Thousandths = Decimal(3)
 type Millionths = Decimal(6)
@@ -12,6 +13,8 @@ pub fn thickness(nanometers: Thickness) -> Text {
 
   "{Millionths.units(nanometers).text().without_trailing_zeros()} mm"
 }
+
+pub fn absorption(per_cm: Absorption) -> Text { per_cm.text().without_trailing_zeros() }
 
 // In mA/cm², with nothing rounded away.
 pub fn current(microamps: Int) -> Text { Thousandths.units(microamps).text() }
@@ -28,6 +31,9 @@ pub fn cell_name(cell: Size) -> Text {
 
 pub table Unreadable | message: Str {
   thickness          | "Give a whole number of nanometers, from 1 nm to 10 mm."
+  wavelength         | "Give a whole number of nanometers, from 1 to 99,999."
+  light              | "Give a whole number of units, from 0 to a billion."
+  absorption         | "Give a coefficient from 0 to 10,000,000, with at most three decimal places."
 }
 
 // Keyboards have both the micro sign and the Greek letter.
@@ -47,4 +53,19 @@ pub fn read_thickness(typed: Str) -> Thickness {
   per_nanometer = 1_000_000 / unit
   if number.units % per_nanometer != 0 { fail Unreadable.thickness }
   Thickness.of(number.units / per_nanometer) else fail Unreadable.thickness
+}
+
+pub fn read_wavelength(typed: Str) -> Wavelength {
+  number = typed.trim_suffix("nm").trim().to_int() else fail Unreadable.wavelength
+  Wavelength.of(number) else fail Unreadable.wavelength
+}
+
+pub fn read_light(typed: Str) -> Light {
+  number = typed.to_int() else fail Unreadable.light
+  Light.of(number) else fail Unreadable.light
+}
+
+pub fn read_absorption(typed: Str) -> Absorption {
+  number = PerCm.read(typed) else fail Unreadable.absorption
+  Absorption.of(number) else fail Unreadable.absorption
 }

@@ -33,3 +33,18 @@ test "a thickness that's out of range or not whole is refused" {
   )
   expect read_thickness(typed) fails :thickness
 }
+
+test "a coefficient reads back as it's shown" (per_cm: Absorption) {
+  expect read_absorption(absorption(per_cm)) == per_cm
+}
+
+// A comma could be a decimal mark or a thousands separator.
+test "a number that's negative, too large or has a comma is refused" {
+  typed = each("-1", "1000000001", "1,500", "much")
+  expect read_wavelength(typed) fails :wavelength
+  expect read_light(typed) fails :light
+  expect read_absorption(typed) fails :absorption
+}
+
+expect read_wavelength("550 nm") == 550 and read_thickness(".5 um") == 500
+expect read_absorption("0.0004") fails :absorption

@@ -1,45 +1,71 @@
 // The frame around the pages, and the keys that work on all of them.
 import extra/term_ui as ui
 import extra/tui { Run, Style }
-import ./app { App }
+import ./app { App, Page }
 import ./dialogs
+import ./inputs_page
 import ./paint { muted, run, strong }
 import ./stack_page
 
-const common_help: List<(Text, Text)> = [("u U", "undo/redo"), ("q", "quit")]
+const common_help: List<(Text, Text)> = [("Tab", "page"), ("u U", "undo/redo"), ("q", "quit")]
 
 // This runs again after every key or timer, so change the state only inside a handler.
 pub fn show(edit app: App) {
   ui.column(padding: (1, 0), () => {
     title_bar(app)
-    ui.with_size((columns, rows) => stack_page.show(app, columns, rows))
+    ui.with_size((columns, rows) => match app.cursor.page {
+      :stack => stack_page.show(app, columns, rows)
+      :inputs => inputs_page.show(app, columns, rows)
+    })
+
     ui.text(app.notice, style: Style { color: :yellow })
-    key_help(stack_page.help + common_help)
+    key_help(app.cursor.page)
   })
 
+  keys(edit app)
+  dialogs.show(edit app)
+}
+
+fn keys(edit app: App) {
   // A notice lasts until the next key.
   ui.intercept_keys(_ => {
     app.notice.clear()
     false
   })
 
-  stack_page.keys(edit app)
+  match app.cursor.page {
+    :stack => stack_page.keys(edit app)
+    :inputs => inputs_page.keys(edit app)
+  }
+
+  if ui.is_pressed(:tab) { app.turn_page(1) }
+  if ui.is_pressed(:tab, mods: :shift) { app.turn_page(-1) }
   if ui.is_pressed(:char('u')) { app.undo() }
   if ui.is_pressed(:char('U')) { app.redo() }
   if ui.is_pressed(:char('q')) { ui.quit() }
-  dialogs.show(edit app)
 }
 
 fn title_bar(app: App) {
-  ui.label("{app.stack().name} ({app.cursor.stack + 1} of {app.book.stacks.size})", style: strong)
+  ui.row(gap: 1, () => {
+    position = "{app.cursor.stack + 1} of {app.book.stacks.size}"
+    ui.label("{app.stack().name} ({position})", style: strong, width: :fill)
+    tabs = Page.all.map(
+      page => run(" {page.title} ", if page == app.cursor.page { paint.selected } else { muted })
+    )
+    ui.styled_text(tabs, wraps: false)
+  })
 }
 
-// Unlike `ui.key_help`, this lists a pair of keys as one entry, which leaves more room for the
-// page.
-fn key_help(entries: [(Text, Text)]) {
+// Unlike `ui.key_help`, this lists a pair of keys as one entry, to leave more room for the page.
+fn key_help(page: Page) {
+  page_help = match page {
+    :stack => stack_page.help
+    :inputs => inputs_page.help
+  }
+
   var runs = List<Run>()
-  for (keys, action) in entries {
-    runs += [run(unbroken(keys), Style { color: :cyan }), run(unbroken(" {action}") + "  ", muted)]
+  for (names, action) in page_help + common_help {
+    runs += [run(unbroken(names), Style { color: :cyan }), run(unbroken(" {action}") + "  ", muted)]
   }
 
   ui.styled_text(runs)

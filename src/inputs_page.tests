@@ -1,0 +1,47 @@
+import ./driver { after, down, left, right }
+
+const back_to_stack = "\x1b[Z"
+
+test "a spectrum is typed down its column, and reaches the stack" {
+  var page = after("\t10\r2000\r0\r")
+  expect page.shows("450 2000 200000 25000 170000 250000 620000")
+  page.press(back_to_stack)
+  expect page.shows("Light in 10 2000 0 7300")
+}
+
+test "a new material is filled in, and used for a layer" {
+  var page = after("\t{down}nDye\r20000\r.25\r")
+  expect page.shows("Germanium Dye") and page.shows("620000 0.25")
+  page.press("rInk\r{back_to_stack}m{down.repeat(5)}\rt500\r")
+  expect page.shows("▸A Ink 500 nm 885 ·")
+}
+
+test "a band is added in order, moved and deleted" {
+  var page = after("\ta500\r77\r")
+  expect page.shows("500 77 0 0 0 0 0") and page.app.book.bands[2].light == 77
+  page.press("{left}2000\r")
+  expect page.shows("2000 6700 80000") and page.shows("Band 10 of 10")
+  page.press("d")
+  expect not page.shows("6700") and page.shows("Band 9 of 9")
+}
+
+test "what can't be done is refused with its reason" {
+  (keys, reason) = each(
+    ("1.5\r", "whole number of units"),
+    ("{right}10000001\r", "coefficient from 0"),
+    ("a450\r", "already a band"),
+    ("a0\r", "from 1 to 99,999"),
+    ("x", "a material's column"),
+    ("r", "a material's column"),
+    ("{right}x", "has to stay"),
+  )
+  page = after("\t{keys}")
+  expect page.shows(reason) and page.app.book == after("").app.book
+}
+
+expect after("\t{"d".repeat(9)}").shows("needs at least one band")
+
+test "deleting a material that's unused leaves every layer as it was" {
+  page = after("]]d\t{right.repeat(3)}x{back_to_stack}")
+  expect page.app.book.materials.size == 4 and page.screen == after("]]d").screen
+}
