@@ -11,6 +11,7 @@ part inputs, questions
 pub table Page | title: Str {
   stack        | "Stack"
   inputs       | "Light and materials"
+  comparison   | "Comparison"
 }
 
 // What's selected. `column` is in the table of inputs.
@@ -50,8 +51,10 @@ pub fn App.move(edit self, stacks: Int = 0, layers: Int = 0, bands: Int = 0, col
   @cursor.column = (@cursor.column + columns).clamp(0, last_column)
 }
 
+pub fn App.open(edit self, page: Page) { @cursor.page = page }
+
 pub fn App.turn_page(edit self, step: Int) {
-  @cursor.page = Page.all[(Int(@cursor.page) + step).floor_mod(Page.all.size)]
+  @open(Page.all[(Int(@cursor.page) + step).floor_mod(Page.all.size)])
 }
 
 // Every edit comes through here. One that fails changes nothing.
@@ -132,4 +135,9 @@ pub fn App.rewire(edit self) {
 pub fn App.remove_layer(edit self) {
   if @stack().layers.size == 1 { return @say("A stack needs at least one layer.") }
   @change_stack((edit draft, at) => draft.remove_layer(at))
+}
+
+pub fn App.remove_stack(edit self) {
+  at = @cursor.stack
+  @change((edit book) => book.remove_stack(at)) catch refusal { @say(refusal.message) }
 }

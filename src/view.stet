@@ -2,6 +2,7 @@
 import extra/term_ui as ui
 import extra/tui { Run, Style }
 import ./app { App, Page }
+import ./comparison_page
 import ./dialogs
 import ./inputs_page
 import ./paint { muted, run, strong }
@@ -16,6 +17,7 @@ pub fn show(edit app: App) {
     ui.with_size((columns, rows) => match app.cursor.page {
       :stack => stack_page.show(app, columns, rows)
       :inputs => inputs_page.show(app, columns, rows)
+      :comparison => comparison_page.show(app, columns, rows)
     })
 
     ui.text(app.notice, style: Style { color: :yellow })
@@ -36,6 +38,7 @@ fn keys(edit app: App) {
   match app.cursor.page {
     :stack => stack_page.keys(edit app)
     :inputs => inputs_page.keys(edit app)
+    :comparison => comparison_page.keys(edit app)
   }
 
   if ui.is_pressed(:tab) { app.turn_page(1) }
@@ -61,6 +64,7 @@ fn key_help(page: Page) {
   page_help = match page {
     :stack => stack_page.help
     :inputs => inputs_page.help
+    :comparison => comparison_page.help
   }
 
   var runs = List<Run>()

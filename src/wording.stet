@@ -11,15 +11,45 @@ pub fn materials(book: Workbook, stack: Stack, cell: Cell) -> Text {
     .join(" + ")
 }
 
+pub fn layers(book: Workbook, stack: Stack, cell: Cell) -> Text {
+  stack.layers[cell.layers.first..cell.layers.end]
+    .map(layer => "{book.materials[layer.material].name} {units.thickness(layer.thickness)}")
+    .join(" + ")
+}
+
+pub fn layout(book: Workbook, stack: Stack, circuit: Circuit) -> Text {
+  List
+    .filled_by(
+      circuit.cells.size,
+      at => "{cell_name(at)}: {layers(book, stack, circuit.cells[at])}",
+    )
+    .join(", ")
+}
+
+pub fn group_name(group: Group) -> Text {
+  first = cell_name(group.cells.first)
+  if group.cells.count() == 1 { first } else { "{first}-{cell_name(group.cells.end - 1)}" }
+}
+
+fn delivery(circuit: Circuit, group: Group) -> Text {
+  blamed = circuit.holding_back(group).map(cell_name)
+  blame = if blamed.is_empty() { "" } else { ", held back by {blamed.join(" and ")}" }
+  "{units.current(group.current)} mA/cm² from {group_name(group)}{blame}"
+}
+
+pub fn deliveries(circuit: Circuit) -> Text {
+  "Delivers " + circuit.groups.map(group => delivery(circuit, group)).join("; ")
+}
+
 // Says which cell holds back the rest of a group.
 pub fn verdict(circuit: Circuit, group: Group) -> Text {
-  (first, last) = (cell_name(group.cells.first), cell_name(group.cells.end - 1))
+  name = group_name(group)
   current = "{units.current(group.current)} mA/cm²"
   if group.cells.count() == 1 {
-    return "Cell {first} is wired by itself, and delivers {current}."
+    return "Cell {name} is wired by itself, and delivers {current}."
   }
 
-  cells = "series group {first}-{last}"
+  cells = "series group {name}"
   match circuit.holding_back(group).map(cell_name) {
     [] => "The cells of {cells} are matched at {current}."
     [weakest] => "Cell {weakest} holds {cells} back to {current}."

@@ -43,6 +43,7 @@ pub table Refusal  | message: Str {
   name_taken       | "That name is taken."
   wavelength_taken | "There's already a band at that wavelength."
   last_band        | "The spectrum needs at least one band."
+  last_stack       | "There has to be at least one stack."
   material_in_use  | "A layer is made of that material, so it has to stay."
 }
 
@@ -62,6 +63,11 @@ pub fn Workbook.rename_stack(edit self, at: Size, name: Str) {
   }
 
   @stacks[at].name = name
+}
+
+pub fn Workbook.remove_stack(edit self, at: Size) {
+  if @stacks.size == 1 { fail Refusal.last_stack }
+  @stacks.remove(at)
 }
 
 pub fn Workbook.set_light(edit self, band: Size, light: Light) { @bands[band].light = light }
