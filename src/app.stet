@@ -32,6 +32,7 @@ pub type App {
   // The answer to the last key, if it needs one.
   pub notice: Text = "",
   pub dialog: Dialog? = none,
+  pub save_problem: Text? = none,
   past: List<Version> = [],
   undone: List<Version> = [],
 }

@@ -1,26 +1,42 @@
-// solarstack
+// solarstack [FILE]
 //
-// Shows a screen on the terminal until the user quits.
+// Follows light down through stacks of solar cells. The workbook is saved in FILE as it changes.
 import cli
 import io
+import json
 import screen_io { ScreenIo }
 import terminal
 import extra/term_ui as ui
 import ./app { App }
-import ./sample
+import ./storage { Storage }
 import ./view
 
-// Follows light down through a stack of solar cells.
-data Options is cli.Cli {}
+// Follows light down through stacks of solar cells.
+data Options {
+  file: cli.File?,  // keeps the spectrum, materials and stacks (default: solarstack.json)
+}
+
+Options is cli.Cli { file as "FILE" }
 
 // How long the program has to finish after a signal such as SIGTERM.
 const time_to_stop = 5s
+const save_interval = 500ms
+
+type State { app: App, storage: Storage }
+
+// Work goes on after a failure, and the save is tried again.
+fn State.autosave(edit self) {
+  @app.save_problem = none
+  @storage.save(@app.book) catch e { @app.save_problem = "{e}" }
+}
 
 // Takes over the terminal, runs the view until it ends, and then puts the terminal back.
-fn run_on_screen(edit app: App) -> ui.Ending {
+fn run_on_screen(edit state: State) -> ui.Ending {
+  options = ui.Options { uses_mouse: false, uses_alt: false }
   (ending, received) = terminal.full_screen(time_to_stop, screen => with ScreenIo = screen.io() {
-    ui.run(edit app, (edit draft, edit provider) => with ui.View = edit provider {
-      view.show(edit draft)
+    ui.run(edit state, options, (edit draft, edit provider) => with ui.View = edit provider {
+      view.show(edit draft.app)
+      if ui.every("save", save_interval) { draft.autosave() }
     })
   })
 
@@ -30,15 +46,25 @@ fn run_on_screen(edit app: App) -> ui.Ending {
 }
 
 fn main() -> u8 {
-  _ = cli.read<Options>("solarstack") catch e { return cli.report(e) }
-  var app = App.new(sample.book())
-  ending = run_on_screen(edit app) catch e {
-    return io.report(1, "solarstack: can't use the terminal: {e}")
+  options = cli.read<Options>("solarstack") catch e { return cli.report(e) }
+  path: Path = if options.file is some(file) { file.path() } else { "solarstack.json" }
+  (opened, book) = storage.open(path) catch e {
+    return io.report(1, "solarstack: can't read the workbook: {e}")
   }
 
-  // Save the user's work however it ended, but act on what they chose only after a quit.
-  match ending {
+  var state = State { app: App.new(book.value), storage: opened }
+  code: u8 = match run_on_screen(edit state) {
     :quit => 0
     :interrupted => 130  // as a shell reports Ctrl-C
+  } catch e {
+    io.report(1, "solarstack: can't use the terminal: {e}")
   }
+
+  // The user's work is saved however it ended.
+  state.storage.save(state.app.book) catch e {
+    Console.print(json.encode(state.app.book.value))
+    return io.report(1, "solarstack: can't save the workbook, so it's printed above: {e}")
+  }
+
+  code
 }

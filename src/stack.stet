@@ -1,4 +1,5 @@
 // A stack of layers, from the one that faces the light down, and how neighbors are joined.
+import json { Json }
 import ./optics { Thickness }
 
 // `material` is a position in the workbook's list of materials.
@@ -20,6 +21,8 @@ pub type Stack {
   pub readonly joints: List<Joint>,
 }
   claim @layers.size == @joints.size + 1
+
+pub Stack is Json
 
 pub fn Stack.new(name: Str, top: Layer, below: [(Joint, Layer)] = []) -> Stack {
   Stack {

@@ -20,6 +20,10 @@ pub fn show(edit app: App) {
       :comparison => comparison_page.show(app, columns, rows)
     })
 
+    if app.save_problem is some(problem) {
+      ui.text("Not saved: {problem}", style: Style { color: :red })
+    }
+
     ui.text(app.notice, style: Style { color: :yellow })
     key_help(app.cursor.page)
   })

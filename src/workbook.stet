@@ -1,5 +1,6 @@
 // All that a student enters: one spectrum, the materials, and the stacks that are compared under
 // it.
+import json { Json }
 import unicode
 import ./optics { Absorption, Light }
 import ./stack { Stack }
@@ -20,6 +21,9 @@ pub type Workbook {
   claim @bands.size > 0 and @stacks.size > 0
   claim @materials.all(material => material.absorption.size == @bands.size)
   claim @stacks.all(each => each.layers.all(layer => layer.material < @materials.size))
+
+// Reading one tests the claims above.
+pub Workbook is Json { is_saved = true }
 
 pub fn Workbook.new(
   take bands: List<Band>,

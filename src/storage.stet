@@ -1,0 +1,47 @@
+// Keeps the workbook in a JSON file.
+import io
+import json
+import sha256
+import ./sample
+import ./workbook { Workbook }
+
+type Digest = [u8; 32]
+
+pub type Storage {
+  path: Path,
+  // The workbook that needs no saving. After a save has failed, there's none.
+  saved: Frozen<Workbook>?,
+  // What the file may hold if nobody else has changed it. A save that failed may still have landed,
+  // so there can be several.
+  expected: List<Digest>,
+}
+
+// If the file is missing, this gives the sample, and the first change creates it.
+pub fn open(path: Path) -> (Storage, Frozen<Workbook>) {
+  contents = io.read(path) catch io.Error { reason: :missing, .. } {
+    fresh = Frozen.of(sample.book())
+    return (Storage { path, saved: fresh, expected: [] }, fresh)
+  }
+
+  book = Frozen.of(json.decode_saved<Workbook>(contents))
+  (Storage { path, saved: book, expected: [sha256.sha256(contents)] }, book)
+}
+
+// Fails with `changed`, and leaves the file alone, if someone else has written to it.
+pub fn Storage.save(edit self, book: Frozen<Workbook>) {
+  if @saved == book { return }
+  contents = (json.pretty(json.encode(book.value)) + "\n").into_bytes()
+  digest = sha256.sha256(contents)
+  @saved = none
+  @expected.push_unique(digest)
+
+  io.update(@path, wait: 2s, found => {
+    if found is some(bytes) and not @expected.has(sha256.sha256(bytes)) {
+      fail io.error(@path, :changed)
+    }
+
+    contents
+  })
+
+  (@saved, @expected) = (book, [digest])
+}
