@@ -1,4 +1,4 @@
-// solarstack [FILE]
+// solarstack [FILE] [--comparison CSV]
 //
 // Follows light down through stacks of solar cells. The workbook is saved in FILE as it changes.
 import cli
@@ -8,26 +8,39 @@ import screen_io { ScreenIo }
 import terminal
 import extra/term_ui as ui
 import ./app { App }
+import ./comparison_file
 import ./storage { Storage }
 import ./view
 
 // Follows light down through stacks of solar cells.
 data Options {
-  file: cli.File?,  // keeps the spectrum, materials and stacks (default: solarstack.json)
+  file: cli.File?,        // keeps the spectrum, materials and stacks (default: solarstack.json)
+  comparison: cli.File?,  // where s saves the comparison (default: comparison.csv)
 }
 
-Options is cli.Cli { file as "FILE" }
+Options is cli.Cli { file as "FILE", comparison as "--comparison CSV" }
 
 // How long the program has to finish after a signal such as SIGTERM.
 const time_to_stop = 5s
 const save_interval = 500ms
 
-type State { app: App, storage: Storage }
+type State { app: App, storage: Storage, comparison: Path }
 
 // Work goes on after a failure, and the save is tried again.
 fn State.autosave(edit self) {
   @app.save_problem = none
   @storage.save(@app.book) catch e { @app.save_problem = "{e}" }
+}
+
+fn State.save_comparison(edit self) {
+  @app.notice = "The comparison is saved in {@comparison.display()}."
+  comparison_file.save(@comparison, @app.book.value) catch e {
+    @app.notice = match e {
+      comparison_file.NotAComparison(_) =>
+        "{@comparison.display()} holds something else, so it wasn't replaced."
+      io.Error(reason) => "The comparison wasn't saved: {reason}"
+    }
+  }
 }
 
 // Takes over the terminal, runs the view until it ends, and then puts the terminal back.
@@ -36,6 +49,7 @@ fn run_on_screen(edit state: State) -> ui.Ending {
   (ending, received) = terminal.full_screen(time_to_stop, screen => with ScreenIo = screen.io() {
     ui.run(edit state, options, (edit draft, edit provider) => with ui.View = edit provider {
       view.show(edit draft.app)
+      if ui.is_pressed(:char('s')) { draft.save_comparison() }
       if ui.every("save", save_interval) { draft.autosave() }
     })
   })
@@ -52,7 +66,8 @@ fn main() -> u8 {
     return io.report(1, "solarstack: can't read the workbook: {e}")
   }
 
-  var state = State { app: App.new(book.value), storage: opened }
+  comparison: Path = if options.comparison is some(file) { file.path() } else { "comparison.csv" }
+  var state = State { app: App.new(book.value), storage: opened, comparison }
   code: u8 = match run_on_screen(edit state) {
     :quit => 0
     :interrupted => 130  // as a shell reports Ctrl-C

@@ -83,3 +83,34 @@ test "a file that isn't a workbook is left alone" with scenarios {
     expect read_file("essay.txt") == "On sunlight"
   })
 }
+
+test "s saves a comparison of every stack, in place of the last one" with scenarios {
+  scenarios.run(main.main, autostart: false, () => {
+    program = start("")
+    press(program, "s", "The comparison is saved in comparison.csv.")
+    program.type_text("]]wws")
+    expect quit(program) == 0
+
+    saved = read_file("comparison.csv") else panic("nothing was saved")
+    expect saved.replace("\"", "").lines()[1..] == [
+      "Series tandem,A,Perovskite 600 nm,A-B,23.586,15.618,no,31236,7968,20296",
+      "Series tandem,B,Silicon 180 µm,A-B,15.618,15.618,yes,31236,7968,20296",
+      "Separate tandem,A,Perovskite 600 nm,A,23.586,23.586,no,39204,0,20296",
+      "Separate tandem,B,Silicon 180 µm,B,15.618,15.618,no,39204,0,20296",
+      "Triple junction,A,GaInP 900 nm + GaAs 1 µm,A-B,29.223,29.223,yes,58446,1054,0",
+      "Triple junction,B,Germanium 150 µm,A-B,30.277,29.223,no,58446,1054,0",
+    ]
+  })
+}
+
+test "a comparison never replaces the workbook, and a failure is shown" with scenarios {
+  scenarios.run(main.main, autostart: false, () => {
+    program = start("lab.json --comparison lab.json")
+    program.type_text("+")
+    scenarios.wait(1s)
+    press(program, "s", "lab.json holds something else")
+    expect top_thickness(read_file("lab.json")) == 610
+
+    press(start("--comparison nowhere/out.csv"), "s", "The comparison wasn't saved")
+  })
+}

@@ -8,7 +8,12 @@ import ./inputs_page
 import ./paint { muted, run, strong }
 import ./stack_page
 
-const common_help: List<(Text, Text)> = [("Tab", "page"), ("u U", "undo/redo"), ("q", "quit")]
+const common_help: List<(Text, Text)> = [
+  ("Tab", "page"),
+  ("s", "save comparison"),
+  ("u U", "undo/redo"),
+  ("q", "quit"),
+]
 
 // This runs again after every key or timer, so change the state only inside a handler.
 pub fn show(edit app: App) {
