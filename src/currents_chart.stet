@@ -46,12 +46,13 @@ fn cell_row(app: App, circuit: Circuit, at: Size, scale: Int, bar_width: Size) {
 pub fn show(app: App, analysis: Analysis, columns: Size, cell_rows: Size) {
   circuit = analysis.circuit
   bar_width = max(columns - label_width - 2 * number_width - blame.char_count(), 0)
-  headings = "Could give".pad_start(number_width) + "Delivers".pad_start(number_width)
-  ui.label(fitted("Current, mA/cm²", label_width + bar_width) + headings, style: strong)
-
   scale = circuit.cells.map(cell => cell.current).max() else panic("a stack has a cell")
   selected = circuit.cell_of(app.cursor.layer)
   (first, end) = paint.window(circuit.cells.size, selected, cell_rows)
+
+  title = "Current, mA/cm²{paint.window_note(first, end, circuit.cells.size)}"
+  headings = "Could give".pad_start(number_width) + "Delivers".pad_start(number_width)
+  ui.label(fitted(title, label_width + bar_width) + headings, style: strong)
   for at in first..end { cell_row(app, circuit, at, scale, bar_width) }
 
   ui.label(wording.verdict(circuit, circuit.group_of(selected)))

@@ -52,8 +52,7 @@ fn Grid.beams(self, app: App, label: Str, light: fn(Size) -> Int) {
 }
 
 fn Grid.wavelengths(self, app: App) {
-  count = app.book.bands.size
-  part = if @end - @first < count { " ({@first + 1}-{@end} of {count})" } else { "" }
+  part = paint.window_note(@first, @end, app.book.bands.size)
   @row(run(fitted("Band, nm{part}", label_width), strong), band => {
     style = Style { bold: true, reverse: band == app.cursor.band }
     run(centered("{app.book.bands[band].wavelength}", @width), style)
@@ -92,14 +91,21 @@ pub fn show(app: App, analysis: Analysis, columns: Size, rows: Size) {
   grid = grid_for(app, columns, rows)
   grid.wavelengths(app)
   grid.numbers("Light in", band => app.book.bands[band].light)
-  grid.beams(app, "", band => app.book.bands[band].light)
 
+  count = app.stack().layers.size
   room = (rows - caption_rows - grid.beam_rows) / (1 + grid.beam_rows)
-  (first, end) = paint.window(app.stack().layers.size, app.cursor.layer, room)
+  (first, end) = paint.window(count, app.cursor.layer, room)
+  above = if first > 0 { "   ↑ {first} more above" } else { "" }
+  grid.beams(app, above, band => analysis.paths[band][first].incoming)
   for at in first..end {
     grid.slab(app, analysis, at)
-    label = if app.stack().joints.get(at) is some(joint) { "   {joint.title}" } else { "" }
-    grid.beams(app, label, band => analysis.paths[band][at].transmitted)
+    below = match app.stack().joints.get(at) {
+      some(_) if at == end - 1 => "   ↓ {count - end} more below"
+      some(joint) => "   {joint.title}"
+      none => ""
+    }
+
+    grid.beams(app, below, band => analysis.paths[band][at].transmitted)
   }
 
   grid.numbers("Passed through", band => analysis.escaped(band))

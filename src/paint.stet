@@ -69,3 +69,8 @@ pub fn window(count: Size, chosen: Size, room: Int) -> (Size, Size) {
   first = (chosen - shown / 2).clamp(0, count - shown)
   (first, first + shown)
 }
+
+// Says which items a window has, if it leaves some out.
+pub fn window_note(first: Size, end: Size, count: Size) -> Text {
+  if end - first < count { " ({first + 1}-{end} of {count})" } else { "" }
+}

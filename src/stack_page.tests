@@ -68,3 +68,10 @@ test "the only layer can't be deleted or wired" {
   expect after("dd").shows("▸A Silicon") and after("dd").shows("needs at least one layer")
   expect after("dw").shows("no other layer") and not after("dw{up}").shows("no other layer")
 }
+
+test "a tall stack says what's out of sight, and still names the cell to blame" {
+  page = after("a\r".repeat(8) + up.repeat(4))
+  expect page.shows("↑ 3 more above") and page.shows("↓ 4 more below")
+  expect page.shows("▸E Perovskite") and page.shows("Current, mA/cm² (4-6 of 10)")
+  expect page.shows("Cell I holds series group A-J back")
+}
