@@ -10,7 +10,6 @@ import ./units
 import ./wording
 
 const label_width = 22
-const number_width = 11
 const blame = " ◀ weakest"
 
 // The rows that aren't a cell.
@@ -25,16 +24,32 @@ fn bracket(group: Span, cell: Size) -> Str {
   }
 }
 
-fn cell_row(app: App, circuit: Circuit, at: Size, scale: Int, bar_width: Size) {
+// The largest current fills a bar.
+type Scale { largest: Int, bar_width: Size, number_width: Size }
+
+fn scale_for(circuit: Circuit, columns: Size) -> Scale {
+  largest = circuit.cells.map(cell => cell.current).max() else panic("a stack has a cell")
+  number_width = 1 + max(units.current(largest).size, "Could give".size)
+  bar_width = max(columns - label_width - 2 * number_width - blame.char_count(), 0)
+  Scale { largest, bar_width, number_width }
+}
+
+fn cell_row(app: App, circuit: Circuit, at: Size, scale: Scale) {
   (cell, group) = (circuit.cells[at], circuit.group_of(at))
   is_blamed = circuit.holding_back(group).has(at)
   color = Style { color: if is_blamed { :red } else { :green } }
   name = "{bracket(group.cells, at)}{units.cell_name(at)} {wording.materials(app.book.value, app.stack(), cell)}"
   label =
     run(fitted(name, label_width - 1) + " ", Style { bold: cell.layers.has(app.cursor.layer) })
-  bar = paint.bar(group.current, cell.current - group.current, scale, bar_width, color)
+  bar = paint.bar(
+    group.current,
+    cell.current - group.current,
+    scale.largest,
+    scale.bar_width,
+    color,
+  )
   numbers = [cell.current, group.current].map(
-    current => " {units.current(current)}".pad_start(number_width)
+    current => units.current(current).pad_start(scale.number_width)
   )
   ui.styled_text(
     [label] + bar + [run(numbers.join("")), run(if is_blamed { blame } else { "" }, color)],
@@ -45,15 +60,14 @@ fn cell_row(app: App, circuit: Circuit, at: Size, scale: Int, bar_width: Size) {
 // Shows as many cells as `cell_rows` allows, around the selected one.
 pub fn show(app: App, analysis: Analysis, columns: Size, cell_rows: Size) {
   circuit = analysis.circuit
-  bar_width = max(columns - label_width - 2 * number_width - blame.char_count(), 0)
-  scale = circuit.cells.map(cell => cell.current).max() else panic("a stack has a cell")
+  scale = scale_for(circuit, columns)
   selected = circuit.cell_of(app.cursor.layer)
   (first, end) = paint.window(circuit.cells.size, selected, cell_rows)
 
   title = "Current, mA/cm²{paint.window_note(first, end, circuit.cells.size)}"
-  headings = "Could give".pad_start(number_width) + "Delivers".pad_start(number_width)
-  ui.label(fitted(title, label_width + bar_width) + headings, style: strong)
-  for at in first..end { cell_row(app, circuit, at, scale, bar_width) }
+  headings = "Could give".pad_start(scale.number_width) + "Delivers".pad_start(scale.number_width)
+  ui.label(fitted(title, label_width + scale.bar_width) + headings, style: strong)
+  for at in first..end { cell_row(app, circuit, at, scale) }
 
   ui.label(wording.verdict(circuit, circuit.group_of(selected)))
   ui.label(wording.budget(analysis.budget()), style: muted)

@@ -75,3 +75,8 @@ test "a tall stack says what's out of sight, and still names the cell to blame" 
   expect page.shows("▸E Perovskite") and page.shows("Current, mA/cm² (4-6 of 10)")
   expect page.shows("Cell I holds series group A-J back")
 }
+
+test "the largest currents leave room for the mark" {
+  page = after("\t{"1000000000\r".repeat(9)}\t\t")
+  expect page.shows("◀ weakest")
+}
