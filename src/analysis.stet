@@ -27,6 +27,12 @@ pub fn analyze(book: Workbook, stack: Stack) -> Analysis {
     path.size == stack.layers.size and optics.is_conserved(book.bands[band].light, path)
   }
 
+  // A cell could give one unit of current for each unit of light that its layers absorb.
+  claim every cell in result.circuit.cells {
+    cell.current == range_list(cell.layers.first, cell.layers.end)
+      .sum(layer => result.paths.sum(path => path.get(layer)?.absorbed else 0))
+  }
+
   paths = follow_bands(book, stack.layers)
   absorbed = List.filled_by(stack.layers.size, layer => paths.sum(path => path[layer].absorbed))
   Analysis { paths, circuit: Circuit.new(absorbed, stack.joints) }

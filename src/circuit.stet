@@ -80,6 +80,19 @@ pub fn Circuit.new(absorbed: [Int], joints: [Joint]) -> Circuit {
     cell.current == absorbed[cell.layers.first..cell.layers.end].sum()
   }
 
+  // Cells and groups end where the joints say, and nowhere else.
+  claim every cell in result.cells {
+    joints.get(cell.layers.end - 1) != :same_cell
+      and every at in cell.layers.first..cell.layers.end - 1 { joints[at] == :same_cell }
+  }
+
+  claim every group in result.groups {
+    joints.get(result.cells[group.cells.end - 1].layers.end - 1) != :series
+      and every at in group.cells.first..group.cells.end - 1 {
+        joints[result.cells[at].layers.end - 1] == :series
+      }
+  }
+
   cells = runs(joints.map(joint => joint != :same_cell))
     .map(layers => Cell { layers, current: absorbed[layers.first..layers.end].sum() })
   ends_group = cells[..cells.size - 1].map(cell => joints[cell.layers.end - 1] == :separate)
