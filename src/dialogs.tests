@@ -1,4 +1,4 @@
-import ./driver { after, down }
+import ./driver { after, down, right }
 
 test "a thickness can be typed" {
   expect after("t1.5 um\r").shows("▸A Perovskite 1.5 µm")
@@ -41,4 +41,13 @@ test "a matching thickness is shown, and used only after Enter" {
   expect after("f\x1b").screen == after("").screen
   expect after("f\r").shows("▸A Perovskite 291 nm")
   expect after("]f").shows("this cell isn't in series")
+}
+
+test "any text can be pasted into any prompt, and then drawn" (pasted: Text) {
+  for opening in ["t", "n", "\ta", "\t\r", "\t{right}\r", "\t{right}r"] {
+    var page = after(opening)
+    page.session.send_event(:paste(pasted))
+    page.press("\r\x1b\t\t\t")
+    expect page.app.dialog is none and not page.session.has_quit()
+  }
 }
