@@ -11,3 +11,16 @@
 4. Taking a suggested thickness never lowers what that layer's series group delivers.
 5. Editing the bands or the materials never turns a layer into another material, or gives one band's numbers to another.
 6. My saved work is never half written, and is never silently replaced by another copy of the program.
+
+## Other rules that a user would notice
+- All the stacks in a workbook share its spectrum and materials, so a comparison is always under one light.
+- A thickness is a whole number of nanometers up to 10 mm. A band has up to a billion units, and a coefficient is up to 10,000,000 per cm, with three decimal places. A number with a comma is refused, since it could be read two ways.
+- A band's wavelength (1 to 99,999 nm) only names, orders and colors it. A new band is dark, and a new material absorbs nothing.
+- A wavelength, a material's name or a stack's name that's already taken is refused, whatever its case.
+- The last band, the last stack, a stack's last layer and a material that a layer uses can't be deleted.
+- Reordering moves the layers, and leaves the wiring where it is. On the bottom layer, `w` changes the joint above it.
+- A new layer is 500 nm thick, and is a new cell in series, unless it's added in the middle of a cell. Deleting a layer leaves its neighbors with the looser of its two joints.
+- No thickness is suggested for a cell that's wired by itself, that's the weakest even at 10 mm, or that keeps up with the weakest other cell even at 1 nm. The program says which it is.
+- The workbook is saved within half a second of a change, and at the end. Its file isn't created until something changes. Undo lasts for one run.
+- If the workbook can't be saved, or something else has changed its file, the screen says so and work goes on. If that's still so at the end, the workbook is printed as JSON and the program exits with 1.
+- A file that isn't a valid workbook is refused and left alone. `s` replaces an earlier comparison, but no other kind of file.
