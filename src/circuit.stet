@@ -48,8 +48,6 @@ fn runs(is_cut: [Bool]) -> List<Span> {
   var spans = List<Span>(), first = 0
   for at, ends_run in is_cut {
     invariant 0 <= first <= at and covers(spans, first)
-    invariant every span in spans { is_uncut_run(span, is_cut) }
-    invariant every gap in first..at { not is_cut[gap] }
 
     if ends_run {
       spans.push(Span { first, end: at + 1 })

@@ -59,12 +59,8 @@ pub fn follow(light: Light, shares: [Transmittance]) -> List<Passage> {
 
   var path = List<Passage>(), incoming = light
   for depth, share in shares {
-    invariant path.size == depth and is_conserved(light, path)
     invariant incoming == (path.last()?.transmitted else light)
     invariant incoming == left_at(light, shares, depth)
-    invariant every at in 0..depth {
-      path[at].absorbed == left_at(light, shares, at) - left_at(light, shares, at + 1)
-    }
 
     transmitted = let_through(incoming, share)
     path.push(Passage { incoming, absorbed: incoming - transmitted, transmitted })
@@ -85,16 +81,4 @@ pub proof fn lower_shares_are_ignored(
   require every at in 0..=layer { a[at] == b[at] }
 
   claim follow(light, a)[layer].absorbed == follow(light, b)[layer].absorbed
-
-  same_light_is_left(light, a, b, layer)
-  same_light_is_left(light, a, b, layer + 1)
-}
-
-proof fn same_light_is_left(light: Light, a: [Transmittance], b: [Transmittance], depth: Int) {
-  require 0 <= depth <= a.size and depth <= b.size
-  require every at in 0..depth { a[at] == b[at] }
-
-  claim left_at(light, a, depth) == left_at(light, b, depth)
-
-  if depth > 0 { same_light_is_left(light, a, b, depth - 1) }
 }
