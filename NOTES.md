@@ -3,6 +3,7 @@
 ## Open questions
 - The spec speaks of current and never of voltage, so no power or efficiency is worked out. Stacks are compared by their currents and by where the light ends up, and none is called the best. Should materials have a voltage?
 - The spec doesn't say which layers may be grouped. Here a cell is a run of neighboring layers, and a series group is a run of neighboring cells. Every layer is in a cell.
+- A file that was edited by hand and breaks rule 7 used to open, and is now refused. Should the program sort its bands and make up names instead?
 
 ## Rules that must always hold
 1. No light appears or vanishes: in every band, what is absorbed and what is transmitted add up to exactly what came in, in whole units.
@@ -11,6 +12,7 @@
 4. Taking a suggested thickness never lowers what that layer's series group delivers.
 5. Editing the bands or the materials never turns a layer into another material, or gives one band's numbers to another.
 6. My saved work is never half written, and is never silently replaced by another copy of the program.
+7. Bands are in order of wavelength, and no two share one. Every material and stack has a name, and no two materials or two stacks share one, whatever its case.
 
 ## Other rules that a user would notice
 - All the stacks in a workbook share its spectrum and materials, so a comparison is always under one light.
@@ -23,4 +25,4 @@
 - No thickness is suggested for a cell that's wired by itself, that's the weakest even at 10 mm, or that keeps up with the weakest other cell even at 1 nm. The program says which it is.
 - The workbook is saved within half a second of a change, and at the end. Its file isn't created until something changes. Undo lasts for one run.
 - If the workbook can't be saved, or something else has changed its file, the screen says so and work goes on. If that's still so at the end, the workbook is printed as JSON and the program exits with 1.
-- A file that isn't a valid workbook is refused and left alone. `s` replaces an earlier comparison, but no other kind of file.
+- A file that isn't a valid workbook is refused with the reason, and left alone. `s` replaces an earlier comparison, but no other kind of file.

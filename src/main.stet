@@ -77,7 +77,7 @@ fn main() -> u8 {
 
   // The user's work is saved however it ended.
   state.storage.save(state.app.book) catch e {
-    Console.print(json.encode(state.app.book.value))
+    Console.print(json.encode(state.app.book.value.contents()))
     return io.report(1, "solarstack: can't save the workbook, so it's printed above: {e}")
   }
 

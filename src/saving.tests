@@ -3,7 +3,8 @@ import json
 import extra/tui
 import server/scenarios { HostProcess, becomes_true, read_file, start_command, write_file }
 import ./main
-import ./workbook { Workbook }
+import ./sample
+import ./workbook { Contents }
 
 fn screen(program: HostProcess) -> Text {
   var pane = tui.Pane.new(80, 24, 0)
@@ -28,7 +29,8 @@ fn quit(program: HostProcess) -> Int? {
 }
 
 fn top_thickness(saved: Text?) -> Int {
-  json.decode_saved<Workbook>(saved else panic("nothing was saved")).stacks[0].layers[0].thickness
+  book = json.decode_saved<Contents>(saved else panic("nothing was saved")).checked()
+  book.stacks[0].layers[0].thickness
 }
 
 test "work is saved at the end, and the next run carries on from it" with scenarios {
@@ -81,6 +83,16 @@ test "a file that isn't a workbook is left alone" with scenarios {
     write_file("essay.txt", "On sunlight")
     expect start_command("essay.txt", has_terminal: true).wait_for_exit(1s) == 1
     expect read_file("essay.txt") == "On sunlight"
+  })
+}
+
+test "a workbook with a flaw is left alone, and the flaw is named" with scenarios {
+  scenarios.run(main.main, autostart: false, () => {
+    flawed = json.encode(sample.book().contents()).replace("GaAs", "GaInP")
+    write_file("lab.json", flawed)
+    run = scenarios.run_command("lab.json")
+    expect run.exit_code == 1 and read_file("lab.json") == flawed
+    expect run.stderr == "solarstack: can't read the workbook: two materials have the same name\n"
   })
 }
 

@@ -3,7 +3,7 @@ import io
 import json
 import sha256
 import ./sample
-import ./workbook { Workbook }
+import ./workbook { Contents, Workbook }
 
 type Digest = [u8; 32]
 
@@ -23,14 +23,14 @@ pub fn open(path: Path) -> (Storage, Frozen<Workbook>) {
     return (Storage { path, saved: fresh, expected: [] }, fresh)
   }
 
-  book = Frozen.of(json.decode_saved<Workbook>(contents))
+  book = Frozen.of(json.decode_saved<Contents>(contents).checked())
   (Storage { path, saved: book, expected: [sha256.sha256(contents)] }, book)
 }
 
 // Fails with `changed`, and leaves the file alone, if someone else has written to it.
 pub fn Storage.save(edit self, book: Frozen<Workbook>) {
   if @saved == book { return }
-  contents = (json.pretty(json.encode(book.value)) + "\n").into_bytes()
+  contents = (json.pretty(json.encode(book.value.contents())) + "\n").into_bytes()
   digest = sha256.sha256(contents)
   @saved = none
   @expected.push_unique(digest)

@@ -1,4 +1,5 @@
 import system { FakeDisk }
+import ./workbook { Flaw }
 
 with Fs, Disk, FileInfo, FileControl = FakeDisk.new()
 
@@ -31,6 +32,30 @@ test "a file that breaks a rule is refused" {
     (`["separate"]`, `[]`),
     (`{"wavelength":350,"light":1400},`, ""),
   )
-  io.save("lab.json", json.encode(sample.book()).replace(good, bad))
+  io.save("lab.json", json.encode(sample.book().contents()).replace(good, bad))
   expect open("lab.json") fails json.Error { .. }
+}
+
+test "a file whose bands or names can't be told apart is refused, with the reason" {
+  (good, bad, flaw) = each(
+    (`"wavelength":450`, `"wavelength":350`, Flaw.band_order),
+    (`"wavelength":450`, `"wavelength":600`, Flaw.band_order),
+    (`"wavelength":1450`, `"wavelength":350`, Flaw.band_order),
+    ("Germanium", "Silicon", Flaw.repeated_material),
+    ("Germanium", "PEROVSKITE", Flaw.repeated_material),
+    ("Germanium", "", Flaw.unnamed_material),
+    ("Triple junction", "series tandem ", Flaw.repeated_stack),
+    ("Triple junction", "", Flaw.unnamed_stack),
+    ("Triple junction", " ", Flaw.unnamed_stack),
+  )
+  io.save("lab.json", json.encode(sample.book().contents()).replace(good, bad))
+  expect open("lab.json") fails Flaw(found) and found == flaw
+}
+
+test "a file that the first version saved is read, and written back the same" {
+  saved = `{"bands":[{"wavelength":350,"light":7},{"wavelength":351,"light":0}],`
+    + `"materials":[{"name":"Dye","absorption":[0.250,12.000]}],`
+    + `"stacks":[{"name":"Dye","layers":[{"material":0,"thickness":9}],"joints":[]}]}`
+  io.save("lab.json", saved)
+  expect json.encode(open("lab.json").1.value.contents()) == saved
 }

@@ -1,7 +1,7 @@
 // All that a student enters: one spectrum, the materials, and the stacks that are compared under
 // it.
 import json { Json }
-import unicode
+import ./names { are_distinct, is_name, is_same_name }
 import ./optics { Absorption, Light }
 import ./stack { Stack }
 
@@ -21,9 +21,68 @@ pub type Workbook {
   claim @bands.size > 0 and @stacks.size > 0
   claim @materials.all(material => material.absorption.size == @bands.size)
   claim @stacks.all(each => each.layers.all(layer => layer.material < @materials.size))
+  claim is_in_order(@bands) and materials_are_named(@materials) and stacks_are_named(@stacks)
 
-// Reading one tests the claims above.
-pub Workbook is Json { is_saved = true }
+// Wavelengths rise from band to band, so no two are the same.
+spec fn is_in_order(bands: [Band]) -> Bool {
+  every at, band in bands {
+    every earlier in 0..at { bands[earlier].wavelength < band.wavelength }
+  }
+}
+
+// Each has a name, and no two have the same one.
+spec fn materials_are_named(materials: [Material]) -> Bool {
+  materials.all(material => is_name(material.name))
+    and materials.all_distinct(material => names.key(material.name))
+}
+
+spec fn stacks_are_named(stacks: [Stack]) -> Bool {
+  stacks.all(each => is_name(each.name)) and stacks.all_distinct(each => names.key(each.name))
+}
+
+// A workbook as its file has it. The file may have been edited by hand, so its wavelengths and
+// names can be any until it's `checked`.
+pub type Contents { bands: List<Band>, materials: List<Material>, stacks: List<Stack> }
+  claim @bands.size > 0 and @stacks.size > 0
+  claim @materials.all(material => material.absorption.size == @bands.size)
+  claim @stacks.all(each => each.layers.all(layer => layer.material < @materials.size))
+
+// Reading one tests its claims.
+pub Contents is Json { is_saved = true }
+
+pub table Flaw      | message: LogLine {
+  band_order        | "its bands have to be in order of wavelength, with none repeated"
+  unnamed_material  | "a material has no name"
+  unnamed_stack     | "a stack has no name"
+  repeated_material | "two materials have the same name"
+  repeated_stack    | "two stacks have the same name"
+}
+
+pub Flaw is Shown {
+  fn text(self) -> LogLine { @message }
+}
+
+pub fn Contents.checked(take self) -> Workbook {
+  // It refuses only what no workbook could hold, so never what the program has saved.
+  claim succeeds
+    == (is_in_order(@bands) and materials_are_named(@materials) and stacks_are_named(@stacks))
+  claim if succeeds { result.contents() == self }
+
+  Contents { bands, materials, stacks } = take self
+  if any at in 1..bands.size { bands[at - 1].wavelength >= bands[at].wavelength } {
+    fail Flaw.band_order
+  }
+
+  if not materials.all(material => is_name(material.name)) { fail Flaw.unnamed_material }
+  if not stacks.all(each => is_name(each.name)) { fail Flaw.unnamed_stack }
+  if not are_distinct(materials.map(material => material.name)) { fail Flaw.repeated_material }
+  if not are_distinct(stacks.map(each => each.name)) { fail Flaw.repeated_stack }
+  Workbook { bands, materials, stacks }
+}
+
+pub fn Workbook.contents(self) -> Contents {
+  Contents { bands: @bands, materials: @materials, stacks: @stacks }
+}
 
 pub fn Workbook.new(
   take bands: List<Band>,
@@ -34,16 +93,18 @@ pub fn Workbook.new(
   require materials.all(material => material.absorption.size == bands.size)
   require stacks.all(each => each.layers.all(layer => layer.material < materials.size))
 
-  Workbook { bands, materials, stacks }
+  Contents { bands, materials, stacks }.checked() catch flaw { panic("{flaw}") }
 }
 
 pub fn Workbook.set_stack(edit self, at: Size, take changed: Stack) {
   require changed.layers.all(layer => layer.material < @materials.size)
+  require changed.name == @stacks[at].name
 
   @stacks[at] = changed
 }
 
 pub table Refusal  | message: Str {
+  blank_name       | "A name can't be blank."
   name_taken       | "That name is taken."
   wavelength_taken | "There's already a band at that wavelength."
   last_band        | "The spectrum needs at least one band."
@@ -51,10 +112,9 @@ pub table Refusal  | message: Str {
   material_in_use  | "A layer is made of that material, so it has to stay."
 }
 
-fn is_same_name(a: Str, b: Str) -> Bool { unicode.name_key(a) == unicode.name_key(b) }
-
 // The copy goes just after the original.
 pub fn Workbook.copy_stack(edit self, at: Size, name: Str) {
+  if not is_name(name) { fail Refusal.blank_name }
   if @stacks.any(other => is_same_name(other.name, name)) { fail Refusal.name_taken }
   var twin = copy @stacks[at]
   twin.name = name
@@ -62,6 +122,7 @@ pub fn Workbook.copy_stack(edit self, at: Size, name: Str) {
 }
 
 pub fn Workbook.rename_stack(edit self, at: Size, name: Str) {
+  if not is_name(name) { fail Refusal.blank_name }
   if @stacks.find_where(other => is_same_name(other.name, name)) is some(holder) and holder != at {
     fail Refusal.name_taken
   }
@@ -127,11 +188,13 @@ pub fn Workbook.set_wavelength(edit self, band: Size, wavelength: Wavelength) ->
 
 // Adds a material that absorbs nothing, after the others.
 pub fn Workbook.add_material(edit self, name: Str) {
+  if not is_name(name) { fail Refusal.blank_name }
   if @materials.any(other => is_same_name(other.name, name)) { fail Refusal.name_taken }
   @materials.push(Material { name, absorption: List<Absorption>.filled(@bands.size, 0) })
 }
 
 pub fn Workbook.rename_material(edit self, at: Size, name: Str) {
+  if not is_name(name) { fail Refusal.blank_name }
   if @materials.find_where(other => is_same_name(other.name, name)) is some(holder)
       and holder != at {
     fail Refusal.name_taken

@@ -35,6 +35,7 @@ test "a band can keep its wavelength, but can't take another's" {
 test "a material can be added, renamed and removed, but can't take another's name" {
   var book = sample.book()
   expect book.add_material("silicon") fails :name_taken
+  expect book.add_material(" ") fails :blank_name
   book.add_material("glass")
   expect book.rename_material(5, "GAAS") fails :name_taken
   book.rename_material(5, "Glass")
