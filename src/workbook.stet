@@ -135,9 +135,25 @@ pub fn Workbook.remove_stack(edit self, at: Size) {
   @stacks.remove(at)
 }
 
-pub fn Workbook.set_light(edit self, band: Size, light: Light) { @bands[band].light = light }
+pub fn Workbook.set_light(edit self, band: Size, light: Light) {
+  claim @materials == old @materials and @stacks == old @stacks
+  claim @bands == (old @bands).with_item_at(band, Band { ..(old @bands)[band], light })
+
+  @bands[band].light = light
+}
 
 pub fn Workbook.set_absorption(edit self, material: Size, band: Size, absorption: Absorption) {
+  claim @bands == old @bands and @stacks == old @stacks and @materials.size == old @materials.size
+  claim every at, before in old @materials {
+    @materials[at].name == before.name
+      and @materials[at].absorption
+        == if at == material {
+          before.absorption.with_item_at(band, absorption)
+        } else {
+          before.absorption
+        }
+  }
+
   @materials[material].absorption[band] = absorption
 }
 
@@ -158,6 +174,10 @@ spec fn differs_by_band(larger: Workbook, smaller: Workbook, at: Int) -> Bool {
 pub fn Workbook.add_band(edit self, wavelength: Wavelength) -> Size {
   claim fails == (old @bands).any(band => band.wavelength == wavelength)
   claim if succeeds { differs_by_band(self, old self, result) } else { self == old self }
+  claim if succeeds {
+    @bands[result] == Band { wavelength, light: 0 }
+      and @materials.all(material => material.absorption[result] == 0)
+  }
 
   if @bands.any(band => band.wavelength == wavelength) { fail Refusal.wavelength_taken }
   at = @bands.find_where(band => band.wavelength > wavelength) else @bands.size
@@ -175,8 +195,30 @@ pub fn Workbook.remove_band(edit self, at: Size) {
   for edit material in @materials { material.absorption.remove(at) }
 }
 
+// The band at `from` is now at `to`, with its light and its coefficients. All else is the same.
+spec fn moves_band(before: Workbook, after: Workbook, from: Int, to: Int) -> Bool {
+  0 <= from < before.bands.size
+    and 0 <= to < after.bands.size
+    and after.bands[to].light == before.bands[from].light
+    and after.bands.without(to) == before.bands.without(from)
+    and after.stacks == before.stacks
+    and after.materials.size == before.materials.size
+    and every index, material in before.materials {
+      after.materials[index].name == material.name
+        and after.materials[index].absorption[to] == material.absorption[from]
+        and after.materials[index].absorption.without(to) == material.absorption.without(from)
+    }
+}
+
 // The band takes its numbers along to its new position, which this returns.
 pub fn Workbook.set_wavelength(edit self, band: Size, wavelength: Wavelength) -> Size {
+  claim fails == any at, other in old @bands { at != band and other.wavelength == wavelength }
+  claim if succeeds {
+    moves_band(old self, self, band, result) and @bands[result].wavelength == wavelength
+  } else {
+    self == old self
+  }
+
   if @bands[band].wavelength == wavelength { return band }
   to = @add_band(wavelength)
   from = if to <= band { band + 1 } else { band }
@@ -188,12 +230,36 @@ pub fn Workbook.set_wavelength(edit self, band: Size, wavelength: Wavelength) ->
 
 // Adds a material that absorbs nothing, after the others.
 pub fn Workbook.add_material(edit self, name: Str) {
+  claim succeeds
+    == (is_name(name) and (old @materials).all(other => names.key(other.name) != names.key(name)))
+  claim @bands == old @bands and @stacks == old @stacks
+  claim if succeeds {
+    @materials.last() is some(added)
+      and @materials == old @materials + [added]
+      and added.name == name
+      and added.absorption.all(coefficient => coefficient == 0)
+  } else {
+    self == old self
+  }
+
   if not is_name(name) { fail Refusal.blank_name }
   if @materials.any(other => is_same_name(other.name, name)) { fail Refusal.name_taken }
   @materials.push(Material { name, absorption: List<Absorption>.filled(@bands.size, 0) })
 }
 
 pub fn Workbook.rename_material(edit self, at: Size, name: Str) {
+  claim succeeds
+    == (is_name(name) and every index, other in old @materials {
+      index == at or names.key(other.name) != names.key(name)
+    })
+
+  claim @bands == old @bands and @stacks == old @stacks
+  claim if succeeds {
+    @materials == (old @materials).with_item_at(at, Material { ..(old @materials)[at], name })
+  } else {
+    self == old self
+  }
+
   if not is_name(name) { fail Refusal.blank_name }
   if @materials.find_where(other => is_same_name(other.name, name)) is some(holder)
       and holder != at {
@@ -205,6 +271,8 @@ pub fn Workbook.rename_material(edit self, at: Size, name: Str) {
 
 pub fn Workbook.remove_material(edit self, at: Size) {
   claim fails == (old @stacks).any(each => each.layers.any(layer => layer.material == at))
+  claim @bands == old @bands
+  claim if succeeds { @materials == (old @materials).without(at) } else { self == old self }
 
   // Every layer is still made of what it was.
   claim @stacks.size == old @stacks.size
@@ -212,6 +280,14 @@ pub fn Workbook.remove_material(edit self, at: Size) {
     @stacks[index].layers.size == before.layers.size and every depth, layer in before.layers {
       @materials[@stacks[index].layers[depth].material] == (old @materials)[layer.material]
     }
+  }
+
+  claim every index, before in old @stacks {
+    @stacks[index].name == before.name
+      and @stacks[index].joints == before.joints
+      and every depth, layer in before.layers {
+        @stacks[index].layers[depth].thickness == layer.thickness
+      }
   }
 
   if @stacks.any(each => each.layers.any(layer => layer.material == at)) {
