@@ -1,0 +1,117 @@
+// Types generated edits into the table of inputs, and makes the same edits to a plain table.
+import ./driver { after }
+import ./units
+import ./workbook { Workbook }
+
+// There are few wavelengths and names, so that edits often clash.
+table Nanometers | value: Int {
+  shortest       | 300
+  blue           | 450
+  green          | 500
+  infrared       | 1450
+  longest        | 2000
+}
+
+table Name | text: Str {
+  dye      | "Dye"
+  loud_dye | "DYE"
+  ink      | "Ink"
+  silicon  | "silicon"
+}
+
+type TableEdit =
+  | enter(u16)
+  | move_band(Nanometers)
+  | add_band(Nanometers)
+  | remove_band
+  | add_material(Name)
+  | rename_material(Name)
+  | remove_material
+
+data Step { row: u8, column: u8, change: TableEdit }
+type Steps = List<Step> where it.size <= 20
+
+// A row has a wavelength, its light and each material's coefficient. `in_use` names the material of
+// each layer.
+data PlainTable { rows: List<List<Text>>, materials: List<Text>, in_use: List<Text> }
+
+fn PlainTable.of(book: Workbook) -> PlainTable {
+  PlainTable {
+    rows: List.filled_by(book.bands.size, at => {
+      ["{book.bands[at].wavelength}", "{book.bands[at].light}"]
+        + book.materials.map(material => units.absorption(material.absorption[at]))
+    }),
+    materials: book.materials.map(material => material.name),
+    in_use: book.stacks.flat_map(
+      each => each.layers.map(layer => book.materials[layer.material].name)
+    ),
+  }
+}
+
+fn PlainTable.has_band(self, at: Nanometers) -> Bool { @rows.any(row => row[0] == "{at.value}") }
+
+fn PlainTable.holder(self, name: Name) -> Size? {
+  @materials.find_where(material => material.equals_no_case_ascii(name.text))
+}
+
+fn PlainTable.apply(edit self, row: Size, column: Size, change: TableEdit) {
+  material = column - 2
+  match change {
+    :enter(number) => @rows[row][column] = "{number}"
+    :move_band(to) => if not @has_band(to) { @rows[row][0] = "{to.value}" }
+    :add_band(at) => if not @has_band(at) {
+      @rows.push(["{at.value}"] + List<Text>.filled(1 + @materials.size, "0"))
+    }
+    :remove_band => if @rows.size > 1 { @rows.remove(row) }
+    :add_material(name) => if @holder(name) is none {
+      @materials.push(name.text)
+      for edit each in @rows { each.push("0") }
+    }
+    :rename_material(name) => if (@holder(name) else material) == material {
+      for edit used in @in_use {
+        if used == @materials[material] { used = name.text }
+      }
+
+      @materials[material] = name.text
+    }
+    :remove_material => if material >= 0 and not @in_use.has(@materials[material]) {
+      @materials.remove(material)
+      for edit each in @rows { each.remove(column) }
+    }
+  }
+
+  @rows.sort_by(each => each[0].to_int() else panic("a wavelength is a number"))
+}
+
+fn TableEdit.keys(self) -> Text {
+  match self {
+    :enter(number) => "{number}\r"
+    :move_band(to) => "{to.value}\r"
+    :add_band(at) => "a{at.value}\r"
+    :remove_band => "d"
+    :add_material(name) => "n{name.text}\r"
+    :rename_material(name) => "r{name.text}\r"
+    :remove_material => "x"
+  }
+}
+
+test "typing into the table does what editing a plain table does" (steps: Steps) {
+  // This leaves materials that can be deleted both before and after one that's in use.
+  var page = after("m{driver.down.repeat(3)}\r\t\t{driver.down}dd\t\t")
+  var plain = PlainTable.of(page.app.book.value)
+  expect plain.in_use == ["GaAs", "Silicon"]
+
+  for step in steps {
+    (first, last) = match step.change {
+      :move_band(_) => (0, 0)
+      :rename_material(_) => (2, plain.materials.size + 1)
+      else => (1, plain.materials.size + 1)
+    }
+
+    (row, column) = (step.row % plain.rows.size, first + step.column % (last - first + 1))
+    page.app.move(bands: row - page.app.cursor.band, columns: column - page.app.cursor.column)
+    page.press(step.change.keys() + "\x1b")
+    plain.apply(row, column, step.change)
+    expect PlainTable.of(page.app.book.value) == plain
+  }
+}
