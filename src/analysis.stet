@@ -7,13 +7,41 @@ import ./workbook { Workbook }
 // `paths[band][layer]` is what became of a band in a layer.
 pub data Analysis { paths: List<List<Passage>>, circuit: Circuit }
 
+// The share of a band that each layer lets through.
+pub spec fn shares_of(book: Workbook, layers: [Layer], band: Int) -> [Transmittance] {
+  layers.map(
+    layer => optics.share_through(
+      book.materials.get(layer.material)?.absorption.get(band) else 0,
+      layer.thickness,
+    )
+  )
+}
+
+// What the layer at `depth` absorbs of one band.
+pub spec fn absorbs(book: Workbook, layers: [Layer], band: Int, depth: Int) -> Int {
+  (light, through) = (book.bands.get(band)?.light else 0, shares_of(book, layers, band))
+  optics.left_at(light, through, depth) - optics.left_at(light, through, depth + 1)
+}
+
+// What each layer absorbs of all the bands.
+pub spec fn totals(book: Workbook, layers: [Layer]) -> [Int] {
+  range_list(0, layers.size)
+    .map(depth => range_list(0, book.bands.size).sum(band => absorbs(book, layers, band, depth)))
+}
+
 fn shares(book: Workbook, layers: [Layer], band: Size) -> List<Transmittance> {
+  claim result == shares_of(book, layers, band)
+
   layers.map(
     layer => optics.transmittance(book.materials[layer.material].absorption[band], layer.thickness)
   )
 }
 
 fn follow_bands(book: Workbook, layers: [Layer]) -> List<List<Passage>> {
+  claim every band, path in result {
+    every depth, passage in path { passage.absorbed == absorbs(book, layers, band, depth) }
+  }
+
   List.filled_by(
     book.bands.size,
     band => optics.follow(book.bands[band].light, shares(book, layers, band)),
@@ -33,8 +61,17 @@ pub fn analyze(book: Workbook, stack: Stack) -> Analysis {
       .sum(layer => result.paths.sum(path => path.get(layer)?.absorbed else 0))
   }
 
+  // The light is followed through this stack's layers, and the circuit has all of those, wired by
+  // this stack's joints.
+  claim every band, path in result.paths {
+    every depth, passage in path { passage.absorbed == absorbs(book, stack.layers, band, depth) }
+  }
+
+  claim result.circuit.follows(totals(book, stack.layers), stack.joints)
+
   paths = follow_bands(book, stack.layers)
   absorbed = List.filled_by(stack.layers.size, layer => paths.sum(path => path[layer].absorbed))
+  prove absorbed == totals(book, stack.layers)
   Analysis { paths, circuit: Circuit.new(absorbed, stack.joints) }
 }
 

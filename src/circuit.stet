@@ -2,6 +2,9 @@
 //
 // Currents are in µA/cm², one for each unit of light that's absorbed.
 import ./stack { Joint }
+import ./wiring { could_give, delivers, end_of, first_of }
+
+part proofs/circuit
 
 // The positions `first..end` in a list.
 pub data Span { first: Size, end: Size } where first < end
@@ -67,29 +70,33 @@ fn in_series(cells: [Cell], span: Span) -> Group {
   Group { cells: span, current: weakest.current }
 }
 
+// This is the circuit of layers that absorb this much, and have these joints.
+pub spec fn Circuit.follows(self, absorbed: [Int], joints: [Joint]) -> Bool {
+  // Each layer is in exactly one cell, and each cell is in exactly one group.
+  absorbed.size == joints.size + 1
+    and covers(@cells.map(cell => cell.layers), absorbed.size)
+    and covers(@groups.map(group => group.cells), @cells.size)
+    and (every cell in @cells {
+      cell.current == absorbed[cell.layers.first..cell.layers.end].sum()
+    })
+    // Cells and groups end where the joints say, and nowhere else.
+    and (every cell in @cells {
+      joints.get(cell.layers.end - 1) != :same_cell
+        and every at in cell.layers.first..cell.layers.end - 1 { joints[at] == :same_cell }
+    })
+    and every group in @groups {
+      joints.get(@cells[group.cells.end - 1].layers.end - 1) != :series
+        and every at in group.cells.first..group.cells.end - 1 {
+          joints[@cells[at].layers.end - 1] == :series
+        }
+    }
+}
+
 // `absorbed` has each layer's total over all bands.
 pub fn Circuit.new(absorbed: [Int], joints: [Joint]) -> Circuit {
   require absorbed.size == joints.size + 1
 
-  // Each layer is in exactly one cell, and each cell is in exactly one group.
-  claim covers(result.cells.map(cell => cell.layers), absorbed.size)
-  claim covers(result.groups.map(group => group.cells), result.cells.size)
-  claim every cell in result.cells {
-    cell.current == absorbed[cell.layers.first..cell.layers.end].sum()
-  }
-
-  // Cells and groups end where the joints say, and nowhere else.
-  claim every cell in result.cells {
-    joints.get(cell.layers.end - 1) != :same_cell
-      and every at in cell.layers.first..cell.layers.end - 1 { joints[at] == :same_cell }
-  }
-
-  claim every group in result.groups {
-    joints.get(result.cells[group.cells.end - 1].layers.end - 1) != :series
-      and every at in group.cells.first..group.cells.end - 1 {
-        joints[result.cells[at].layers.end - 1] == :series
-      }
-  }
+  claim result.follows(absorbed, joints)
 
   cells = runs(joints.map(joint => joint != :same_cell))
     .map(layers => Cell { layers, current: absorbed[layers.first..layers.end].sum() })
@@ -99,11 +106,28 @@ pub fn Circuit.new(absorbed: [Int], joints: [Joint]) -> Circuit {
 }
 
 pub fn Circuit.cell_of(self, layer: Size) -> Size {
+  claim result < @cells.size and @cells[result].layers.has(layer)
+
   @cells.find_where(cell => cell.layers.has(layer)) else panic("every layer is in a cell")
 }
 
 pub fn Circuit.group_of(self, cell: Size) -> Group {
+  claim @groups.has(result) and result.cells.has(cell)
+
   @groups.first_where(group => group.cells.has(cell)) else panic("every cell is in a group")
+}
+
+// Every layer has a cell and a group, and their currents are the ones that the joints call for.
+pub proof fn Circuit.finds_each_layer(self, absorbed: [Int], joints: [Joint], layer: Size) {
+  require @follows(absorbed, joints) and layer < absorbed.size
+
+  claim @cell_of(layer) returns _ and @group_of(@cell_of(layer)) returns _
+  claim @cells[@cell_of(layer)].current == could_give(absorbed, joints, layer)
+  claim @group_of(@cell_of(layer)).current == delivers(absorbed, joints, layer)
+
+  @has_every_layer(absorbed, joints, layer)
+  @cell_is_as_wired(absorbed, joints, @cell_of(layer), layer)
+  @group_is_as_wired(absorbed, joints, @group_of(@cell_of(layer)), @cell_of(layer), layer)
 }
 
 // The cells that keep another in this group from giving all that it could.

@@ -28,6 +28,18 @@ pub fn transmittance(absorption: Absorption, thickness: Thickness) -> Transmitta
   (share * F64(transparent)).round().to_int(0, transparent) else panic("a share is from 0 to 1")
 }
 
+// The same, for claims. The prover knows too little of `exp` to rule out the panic above, so the
+// `else` makes this defined for every layer.
+pub spec fn share_through(absorption: Absorption, thickness: Thickness) -> Transmittance {
+  opaque
+
+  if transmittance(absorption, thickness) returns _ {
+    transmittance(absorption, thickness)
+  } else {
+    0
+  }
+}
+
 // What gets through is rounded to the nearest unit, and the layer absorbs the rest.
 fn let_through(incoming: Light, share: Transmittance) -> Light {
   claim result <= incoming
@@ -44,7 +56,7 @@ pub spec fn is_conserved(light: Int, path: [Passage]) -> Bool {
 }
 
 // The light that's left below the first `depth` layers.
-spec fn left_at(light: Light, shares: [Transmittance], depth: Int) -> Light {
+pub spec fn left_at(light: Light, shares: [Transmittance], depth: Int) -> Light {
   if not 0 < depth <= shares.size { return light }
   let_through(left_at(light, shares, depth - 1), shares[depth - 1])
 }
