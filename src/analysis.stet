@@ -95,6 +95,46 @@ pub proof fn lower_layers_are_ignored(book: Workbook, a: Stack, b: Stack, layer:
   )
 }
 
+// In these two workbooks, the stack at `stack` has the same top `depth` layers, of the same
+// materials and under the same light.
+pub spec fn is_alike_above(before: Workbook, after: Workbook, stack: Int, depth: Int) -> Bool {
+  after.bands == before.bands
+    and after.materials == before.materials
+    and 0 <= stack < before.stacks.size
+    and stack < after.stacks.size
+    and every at in 0..depth {
+      after.stacks[stack].layers.get(at) == before.stacks[stack].layers.get(at)
+    }
+}
+
+// An edit that leaves the layers above it alike never alters what one of them absorbs.
+pub proof fn lower_edits_are_ignored(
+  before: Workbook,
+  after: Workbook,
+  stack: Size,
+  depth: Size,
+  upper: Size,
+  band: Size,
+) {
+  require is_alike_above(before, after, stack, depth)
+  require upper < depth and upper < before.stacks[stack].layers.size and band < before.bands.size
+
+  claim if analyze(before, before.stacks[stack]) returns was {
+    if analyze(after, after.stacks[stack]) returns now {
+      now.paths[band][upper].absorbed == was.paths[band][upper].absorbed
+    }
+  }
+
+  prove after.stacks[stack].layers.get(upper) == before.stacks[stack].layers.get(upper)
+
+  optics.lower_shares_are_ignored(
+    before.bands[band].light,
+    shares(before, before.stacks[stack].layers, band),
+    shares(after, after.stacks[stack].layers, band),
+    upper,
+  )
+}
+
 // What's left of a band below the last layer.
 pub fn Analysis.escaped(self, band: Size) -> Light {
   @paths[band].last()?.transmitted else panic("a stack has a layer")

@@ -1,5 +1,6 @@
 // The state of the interface, and what the user can do to it. It knows nothing about the screen.
 import unicode
+import ./analysis
 import ./matching { Suggestion }
 import ./optics { Thickness }
 import ./stack { Layer, Stack }
@@ -90,6 +91,12 @@ fn App.restore(edit self, version: Version) -> Version {
 
 fn App.say(edit self, notice: Str) { @notice = notice }
 
+// The selected stack's layers above `depth` are the same `after` an edit, and so absorb the same
+// (`analysis.lower_edits_are_ignored`).
+spec fn App.is_alike_above(self, after: App, depth: Int) -> Bool {
+  analysis.is_alike_above(@book.value, after.book.value, @cursor.stack, depth)
+}
+
 // `apply` is given the selected stack, and the position of the selected layer.
 fn App.change_stack(edit self, apply: fn(edit Stack, Size)) {
   cursor = @cursor
@@ -102,6 +109,9 @@ fn App.change_stack(edit self, apply: fn(edit Stack, Size)) {
 
 // Moves the selected layer down by one place, or up for -1.
 pub fn App.reorder(edit self, step: Int) {
+  // Moving up changes the place above too.
+  claim @book == old @book or (old self).is_alike_above(self, old @cursor.layer + min(step, 0))
+
   to = @cursor.layer + step
   if not 0 <= to < @stack().layers.size { return }
   @change_stack((edit draft, at) => draft.swap_layers(at, to))
@@ -109,6 +119,8 @@ pub fn App.reorder(edit self, step: Int) {
 }
 
 pub fn App.set_thickness(edit self, thickness: Thickness) {
+  claim (old self).is_alike_above(self, old @cursor.layer)
+
   @change_stack((edit draft, at) => draft.set_thickness(at, thickness))
 }
 
@@ -116,24 +128,32 @@ pub fn App.set_thickness(edit self, thickness: Thickness) {
 fn thickness_step(thickness: Int) -> Int { Int(10).pow(max("{thickness}".size - 2, 0)) }
 
 pub fn App.thicken(edit self) {
+  claim (old self).is_alike_above(self, old @cursor.layer)
+
   now = @layer().thickness
   if now == optics.thickest { return @say("A layer can't be any thicker.") }
   @set_thickness((now + 1).round_up(thickness_step(now)))
 }
 
 pub fn App.thin(edit self) {
+  claim (old self).is_alike_above(self, old @cursor.layer)
+
   less = Thickness.of(@layer().thickness - 1) else return @say("A layer can't be any thinner.")
   @set_thickness(less - less % thickness_step(less))
 }
 
 // Changes the joint below the selected layer. The last layer has only the one above it.
 pub fn App.rewire(edit self) {
+  claim (old self).is_alike_above(self, old @stack().layers.size)
+
   if @stack().joints.is_empty() { return @say("There's no other layer to wire this one to.") }
   joint = min(@cursor.layer, @stack().joints.size - 1)
   @change_stack((edit draft, _) => draft.set_joint(joint, draft.joints[joint].next()))
 }
 
 pub fn App.remove_layer(edit self) {
+  claim (old self).is_alike_above(self, old @cursor.layer)
+
   if @stack().layers.size == 1 { return @say("A stack needs at least one layer.") }
   @change_stack((edit draft, at) => draft.remove_layer(at))
 }

@@ -2,7 +2,9 @@
 import extra/term_ui as ui
 import ./app { App }
 import ./sample
+import ./stack { Stack }
 import ./view
+import ./workbook { Workbook }
 
 pub const up = "\x1b[A"
 pub const down = "\x1b[B"
@@ -15,6 +17,14 @@ pub data Driver { app: App, session: ui.Session, screen: Text = "" }
 pub fn after(keys: Str, size: (Int, Int) = (80, 24)) -> Driver {
   var driver = Driver { app: App.new(sample.book()), session: ui.Session.new(size) }
   driver.press(keys)
+  driver
+}
+
+// Starts with this stack in place of the sample's, and selects one of its layers.
+pub fn on_layer(stack: Stack, layer: Size) -> Driver {
+  book = Workbook.new(sample.book().bands, sample.book().materials, [stack])
+  var driver = Driver { app: App.new(book), session: ui.Session.new((80, 24)) }
+  driver.press(down.repeat(layer))
   driver
 }
 

@@ -36,6 +36,10 @@ pub fn App.present_answer(self, question: Question) -> Text {
 
 // A blank answer changes nothing, and one that's refused stays to be corrected.
 pub fn App.answer(edit self, prompt: Prompt) {
+  claim if prompt.question == :thickness {
+    @book == old @book or (old self).is_alike_above(self, old @cursor.layer)
+  }
+
   @dialog = none
   typed = unicode.trim(prompt.typed)
   if typed.is_empty() { return }
@@ -72,6 +76,8 @@ pub fn App.offer_materials(edit self, purpose: MaterialUse) {
 const new_layer_thickness = 500
 
 pub fn App.pick(edit self, picker: Picker) {
+  claim (old self).is_alike_above(self, old @cursor.layer)
+
   @dialog = none
   match picker.purpose {
     :selected_layer => @change_stack((edit draft, at) => draft.set_material(at, picker.material))
@@ -92,6 +98,8 @@ pub fn App.suggest_thickness(edit self) {
 }
 
 pub fn App.accept(edit self, suggestion: Suggestion) {
+  claim (old self).is_alike_above(self, old @cursor.layer)
+
   @dialog = none
   @set_thickness(suggestion.matched.thickness)
 }

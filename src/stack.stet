@@ -33,18 +33,30 @@ pub fn Stack.new(name: Str, top: Layer, below: [(Joint, Layer)] = []) -> Stack {
 }
 
 pub fn Stack.set_thickness(edit self, at: Size, thickness: Thickness) {
+  claim @layers == (old @layers).with_item_at(at, Layer { ..(old @layers)[at], thickness })
+
   @layers[at].thickness = thickness
 }
 
-pub fn Stack.set_material(edit self, at: Size, material: Size) { @layers[at].material = material }
+pub fn Stack.set_material(edit self, at: Size, material: Size) {
+  claim @layers == (old @layers).with_item_at(at, Layer { ..(old @layers)[at], material })
+
+  @layers[at].material = material
+}
 
 pub fn Stack.set_joint(edit self, at: Size, joint: Joint) { @joints[at] = joint }
 
 // The layers trade places, and the wiring stays where it is.
-pub fn Stack.swap_layers(edit self, a: Size, b: Size) { @layers.swap(a, b) }
+pub fn Stack.swap_layers(edit self, a: Size, b: Size) {
+  claim @layers == (old @layers).with_item_at(a, (old @layers)[b]).with_item_at(b, (old @layers)[a])
+
+  @layers.swap(a, b)
+}
 
 // The new layer is a cell of its own, in series, unless that would split a cell in two.
 pub fn Stack.add_below(edit self, at: Size, layer: Layer) {
+  claim @layers == (old @layers)[..at + 1] + [layer] + (old @layers)[at + 1..]
+
   joint: Joint = if @joints.get(at) == :same_cell { :same_cell } else { :series }
   @layers.insert(at + 1, layer)
   @joints.insert(at, joint)
@@ -53,6 +65,8 @@ pub fn Stack.add_below(edit self, at: Size, layer: Layer) {
 // Keeps the looser of the layer's two joints, so that what was apart stays apart.
 pub fn Stack.remove_layer(edit self, at: Size) {
   require at < @layers.size and @layers.size > 1
+
+  claim @layers == (old @layers).without(at)
 
   drops_upper = at == @joints.size or (at > 0 and Int(@joints[at]) > Int(@joints[at - 1]))
   @layers.remove(at)

@@ -1,4 +1,6 @@
-import ./driver { after, down, left, right, up }
+import ./analysis { analyze }
+import ./driver { Driver, after, down, left, on_layer, right, up }
+import ./helpers { DrawnLayers, stack_of }
 
 test "each band's column adds up to the light that came in" {
   page = after("")
@@ -79,4 +81,23 @@ test "a tall stack says what's out of sight, and still names the cell to blame" 
 test "the largest currents leave room for the mark" {
   page = after("\t{"1000000000\r".repeat(9)}\t\t")
   expect page.shows("◀ weakest")
+}
+
+fn absorbed_above(page: Driver, depth: Size) -> List<List<Int>> {
+  analyze(page.app.book.value, page.app.stack()).paths
+    .map(path => path[..depth].map(passage => Int(passage.absorbed)))
+}
+
+test "no key that edits a layer alters what those above it absorb" (
+  drawn: DrawnLayers,
+  choice: u8,
+) {
+  layer = choice % drawn.size
+  for keys in ["+", "-", "t7\r", "f\r", "m{down}\r", "m{up}\r", "a\r", "d", "w", "j", "k"] {
+    var page = on_layer(stack_of(drawn), layer)
+    depth = if keys == "k" { max(layer - 1, 0) } else { layer }
+    before = absorbed_above(page, depth)
+    page.press(keys)
+    expect absorbed_above(page, depth) == before
+  }
 }
