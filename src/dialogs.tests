@@ -43,6 +43,13 @@ test "a matching thickness is shown, and used only after Enter" {
   expect after("]f").shows("this cell isn't in series")
 }
 
+// A suggestion is only good for the layer and the stack that it was worked out for.
+test "no key changes the selection or the stack under an open suggestion" {
+  key = each(down, "]", "j", "w", "d", "+", "u", "\t")
+  page = after("+f{key}\r")
+  expect page.app.book == after("f\r").app.book and page.app.cursor == after("").app.cursor
+}
+
 test "any text can be pasted into any prompt, and then drawn" (pasted: Text) {
   for opening in ["t", "n", "\ta", "\t\r", "\t{right}\r", "\t{right}r"] {
     var page = after(opening)

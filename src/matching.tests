@@ -1,6 +1,6 @@
 import ./helpers { DrawnLayers, stack_of }
 import ./sample
-import ./stack { Layer }
+import ./stack { Joint, Layer }
 import ./workbook { Band, Material }
 
 fn delivered(book: Workbook, take stack: Stack, layer: Size, thickness: Thickness) -> Int {
@@ -62,9 +62,74 @@ test "a suggestion is still the best in dim light" (lights: [u8; 2], other: Thic
   for layer in 0..4 { check_suggestion(book, stack, layer, other) }
 }
 
+// A unit or two of light makes the currents tie at 1 nm and at 10 mm, where the reasons part.
+test "each wiring of three layers gets the right answer, and each answer comes up" {
+  film = Layer { material: 0, thickness: 400 }
+  var answers = Set<NoMatch?>()
+  for light in [0, 1, 2, 3, 4, 1000] {
+    for absorption in [0, 1, 9000, 10_000_000] {
+      for wiring in 0..9 {
+        stack =
+          Stack.new("Small", film, [(Joint.all[wiring / 3], film), (Joint.all[wiring % 3], film)])
+        material = Material { name: "Film", absorption: [optics.PerCm(absorption)] }
+        book = Workbook.new([Band { wavelength: 500, light }], [material], [stack])
+        for layer in 0..3 {
+          check_suggestion(book, stack, layer, 5000)
+          answers.add(plain_refusal(book, stack, layer))
+        }
+      }
+    }
+  }
+
+  expect answers.size == NoMatch.all.size + 1
+}
+
+// This uses no circuit, but asks what lies between each pair of layers. It's none if no other cell
+// is in series with the layer's.
+fn plain_trial(book: Workbook, take stack: Stack, layer: Size, thickness: Thickness) -> Trial? {
+  stack.set_thickness(layer, thickness)
+  paths = analyze(book, stack).paths
+  layers = List.filled_by(stack.layers.size, at => at)
+  could_give = layers.map(a => {
+    layers
+      .filter(b => loosest_between(stack, a, b) == :same_cell)
+      .sum(b => paths.sum(path => path[b].absorbed))
+  })
+
+  in_series = layers.filter(other => loosest_between(stack, layer, other) == :series)
+  Trial { thickness, own: could_give[layer], others: try in_series.map(at => could_give[at]).min() }
+}
+
+fn loosest_between(stack: Stack, a: Size, b: Size) -> Joint {
+  stack.joints[min(a, b)..max(a, b)].max_by(joint => Int(joint)) else :same_cell
+}
+
+fn plain_refusal(book: Workbook, stack: Stack, layer: Size) -> NoMatch? {
+  thin = plain_trial(book, stack, layer, 1) else return :not_in_series
+  thick = plain_trial(book, stack, layer, 10_000_000) else panic("the wiring is the same")
+  if thin.own >= thin.others { return :never_behind }
+  if thick.own < thick.others { return :always_behind }
+  none
+}
+
+// The reason has to be true at any thickness, and not just at the one that it names.
+fn check_refusal(book: Workbook, stack: Stack, layer: Size, other: Thickness, reason: NoMatch) {
+  expect plain_refusal(book, stack, layer) == reason
+  if plain_trial(book, stack, layer, other) is some(trial) {
+    expect (trial.own < trial.others) == (reason == :always_behind)
+  }
+}
+
 fn check_suggestion(book: Workbook, stack: Stack, layer: Size, other: Thickness) {
-  suggestion = suggest(book, stack, layer) catch NoMatch(_) { return }
+  suggestion = suggest(book, stack, layer) catch reason {
+    return check_refusal(book, stack, layer, other, reason)
+  }
+
   best = suggestion.matched.thickness
+  expect plain_refusal(book, stack, layer) is none
+  expect plain_trial(book, stack, layer, stack.layers[layer].thickness) == suggestion.present
+  expect plain_trial(book, stack, layer, best) == suggestion.matched
+
   most = delivered(book, stack, layer, best)
   expect most == suggestion.matched.delivered()
   rivals: List<Thickness> = [
