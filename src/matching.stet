@@ -3,9 +3,10 @@
 // As a layer thickens, its own cell can only gain light and the others can only lose it. So the
 // group's current rises until the two meet, and never rises again. A binary search finds that
 // place.
-import ./analysis { analyze }
+import ./analysis { analyze, totals }
 import ./optics { Thickness, thickest, thinnest }
-import ./stack { Stack }
+import ./stack { Layer, Stack }
+import ./wiring { could_give, is_in_series, weakest_other }
 import ./workbook { Workbook }
 
 // With the layer at this thickness, the current of its own cell and of the weakest other one.
@@ -23,13 +24,68 @@ pub table NoMatch | message: Str {
   always_behind   | "No thickness matches: this cell is the weakest, even with this layer at 10 mm."
 }
 
+spec fn resized(stack: Stack, layer: Int, thickness: Thickness) -> [Layer] {
+  present = stack.layers.get(layer) else return stack.layers
+  stack.layers.with_item_at(layer, Layer { ..present, thickness })
+}
+
+// With the layer at this thickness: what its cell could give, what the weakest other one in its
+// series group could, and what the group delivers.
+pub spec fn own_at(book: Workbook, stack: Stack, layer: Int, thickness: Thickness) -> Int {
+  could_give(totals(book, resized(stack, layer, thickness)), stack.joints, layer)
+}
+
+pub spec fn others_at(book: Workbook, stack: Stack, layer: Int, thickness: Thickness) -> Int {
+  weakest_other(totals(book, resized(stack, layer, thickness)), stack.joints, layer)
+}
+
+pub spec fn delivered_at(book: Workbook, stack: Stack, layer: Int, thickness: Thickness) -> Int {
+  wiring.delivers(totals(book, resized(stack, layer, thickness)), stack.joints, layer)
+}
+
+spec fn is_behind_at(book: Workbook, stack: Stack, layer: Int, thickness: Thickness) -> Bool {
+  own_at(book, stack, layer, thickness) < others_at(book, stack, layer, thickness)
+}
+
+spec fn Trial.is_true_of(self, book: Workbook, stack: Stack, layer: Int) -> Bool {
+  @own == own_at(book, stack, layer, @thickness)
+    and @others == others_at(book, stack, layer, @thickness)
+    and @delivered() == delivered_at(book, stack, layer, @thickness)
+}
+
 fn try_thickness(book: Workbook, take stack: Stack, layer: Size, thickness: Thickness) -> Trial {
+  claim if is_in_series(old stack.joints, layer) {
+    succeeds and result.thickness == thickness and result.is_true_of(book, old stack, layer)
+  } else {
+    fails NoMatch.not_in_series
+  }
+
   stack.set_thickness(layer, thickness)
   circuit = analyze(book, stack).circuit
   own = circuit.cell_of(layer)
   group = circuit.group_of(own).cells
   others = circuit.cells[group.first..own] + circuit.cells[own + 1..group.end]
+  spec absorbed = totals(book, stack.layers)
+  prove stack.layers == resized(old stack, layer, thickness)
+  proof circuit.finds_each_layer(absorbed, stack.joints, layer)
+  proof circuit.others_are_as_wired(absorbed, stack.joints, circuit.group_of(own), own, layer)
+
   weakest = others.min_by(cell => cell.current) else fail NoMatch.not_in_series
+  prove every at in group.first..group.end {
+    at == own
+      or circuit.cells[at] == others[if at < own { at - group.first } else { at - group.first - 1 }]
+  }
+
+  prove every at in group.first..group.end {
+    at == own or weakest.current <= circuit.cells[at].current
+  }
+
+  prove any at in group.first..group.end {
+    at != own and weakest.current == circuit.cells[at].current
+  }
+
+  prove weakest.current == weakest_other(absorbed, stack.joints, layer)
+  prove min(circuit.cells[own].current, weakest.current) == circuit.group_of(own).current
   Trial { thickness, own: circuit.cells[own].current, others: weakest.current }
 }
 
@@ -46,6 +102,22 @@ fn thinnest_where<E>(is_enough: fn(Thickness) -> Bool fails E) -> Thickness {
 
 // Suggests the least thickness at which the layer's group delivers the most that it can.
 pub fn suggest(book: Workbook, stack: Stack, layer: Size) -> Suggestion {
+  claim if not is_in_series(stack.joints, layer) {
+    fails NoMatch.not_in_series
+  } else if not is_behind_at(book, stack, layer, thinnest) {
+    fails NoMatch.never_behind
+  } else if is_behind_at(book, stack, layer, thickest) {
+    fails NoMatch.always_behind
+  } else {
+    succeeds
+  }
+
+  claim if succeeds {
+    result.present.thickness == stack.layers[layer].thickness
+      and result.present.is_true_of(book, stack, layer)
+      and result.matched.is_true_of(book, stack, layer)
+  }
+
   if try_thickness(book, stack, layer, thinnest).keeps_up() { fail NoMatch.never_behind }
   if not try_thickness(book, stack, layer, thickest).keeps_up() { fail NoMatch.always_behind }
 

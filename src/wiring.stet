@@ -57,3 +57,47 @@ pub spec fn weakest(absorbed: [Int], joints: [Joint], first: Int, end: Int) -> I
 pub spec fn delivers(absorbed: [Int], joints: [Joint], layer: Int) -> Int {
   weakest(absorbed, joints, first_of(joints, :group, layer), end_of(joints, :group, layer))
 }
+
+// Whether this layer's series group has another cell.
+pub spec fn is_in_series(joints: [Joint], layer: Int) -> Bool {
+  first_of(joints, :group, layer) < first_of(joints, :cell, layer)
+    or end_of(joints, :cell, layer) < end_of(joints, :group, layer)
+}
+
+// The least that one of those other cells could give.
+pub spec fn weakest_other(absorbed: [Int], joints: [Joint], layer: Int) -> Int {
+  (top, bottom) = (first_of(joints, :group, layer), end_of(joints, :group, layer))
+  (first, end) = (first_of(joints, :cell, layer), end_of(joints, :cell, layer))
+  (above, below) = (weakest(absorbed, joints, top, first), weakest(absorbed, joints, end, bottom))
+  if top == first { below } else if end == bottom { above } else { min(above, below) }
+}
+
+// Whether `other` is in another cell of this layer's series group.
+pub spec fn is_rival(joints: [Joint], layer: Int, other: Int) -> Bool {
+  is_with(joints, :group, layer, other) and not is_with(joints, :cell, layer, other)
+}
+
+pub proof fn cell_is_inside_group(joints: [Joint], layer: Int) {
+  claim first_of(joints, :group, layer) <= first_of(joints, :cell, layer)
+  claim end_of(joints, :cell, layer) <= end_of(joints, :group, layer)
+
+  prove not continues(joints, :cell, first_of(joints, :group, layer) - 1)
+  prove not continues(joints, :cell, end_of(joints, :group, layer) - 1)
+}
+
+pub proof fn weakest_other_is_a_rival(absorbed: [Int], joints: [Joint], layer: Int) {
+  require 0 <= layer <= joints.size and is_in_series(joints, layer)
+
+  claim every other in 0..=joints.size {
+    if is_rival(joints, layer, other) {
+      weakest_other(absorbed, joints, layer) <= could_give(absorbed, joints, other)
+    }
+  }
+
+  claim any other in 0..=joints.size {
+    is_rival(joints, layer, other)
+      and weakest_other(absorbed, joints, layer) == could_give(absorbed, joints, other)
+  }
+
+  cell_is_inside_group(joints, layer)
+}

@@ -156,3 +156,60 @@ pub proof fn Circuit.group_is_as_wired(
     prove @cells[at].current == could_give(absorbed, joints, @cells[at].layers.first)
   }
 }
+
+pub proof fn Circuit.others_are_as_wired(
+  self,
+  absorbed: [Int],
+  joints: [Joint],
+  group: Group,
+  cell: Int,
+  layer: Int,
+) {
+  require @follows(absorbed, joints)
+    and @groups.has(group)
+    and group.cells.first <= cell < group.cells.end
+  require @cells[cell].layers.first <= layer < @cells[cell].layers.end
+
+  claim wiring.is_in_series(joints, layer) == (group.cells.count() > 1)
+  claim every at in group.cells.first..group.cells.end {
+    at == cell or wiring.weakest_other(absorbed, joints, layer) <= @cells[at].current
+  }
+
+  claim group.cells.count() == 1 or any at in group.cells.first..group.cells.end {
+    at != cell and wiring.weakest_other(absorbed, joints, layer) == @cells[at].current
+  }
+
+  @group_has_its_layers(absorbed, joints, group, cell, layer)
+  @cell_is_as_wired(absorbed, joints, cell, layer)
+  wiring.cell_is_inside_group(joints, layer)
+  prove every at in group.cells.first..group.cells.end {
+    at == cell or wiring.is_rival(joints, layer, @cells[at].layers.first)
+  } by {
+    spans_rise(@spans(), absorbed.size, min(at, cell), max(at, cell))
+  }
+
+  prove every at in group.cells.first..group.cells.end {
+    every other in @cells[at].layers.first..@cells[at].layers.end {
+      @cells[at].current == could_give(absorbed, joints, other)
+    }
+  } by {
+    @cell_is_as_wired(absorbed, joints, at, other)
+  }
+
+  if group.cells.count() > 1 {
+    prove wiring.is_rival(
+      joints,
+      layer,
+      @cells[if cell == group.cells.first { cell + 1 } else { cell - 1 }].layers.first,
+    )
+  }
+
+  if wiring.is_in_series(joints, layer) {
+    wiring.weakest_other_is_a_rival(absorbed, joints, layer)
+    prove every at in group.cells.first..group.cells.end {
+      at == cell or wiring.weakest_other(absorbed, joints, layer) <= @cells[at].current
+    } by {
+      prove @cells[at].current == could_give(absorbed, joints, @cells[at].layers.first)
+    }
+  }
+}
