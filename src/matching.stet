@@ -3,11 +3,13 @@
 // As a layer thickens, its own cell can only gain light and the others can only lose it. So the
 // group's current rises until the two meet, and never rises again. A binary search finds that
 // place.
-import ./analysis { analyze, totals }
+import ./analysis { analyze, shares_of, totals }
 import ./optics { Thickness, thickest, thinnest }
 import ./stack { Layer, Stack }
-import ./wiring { could_give, is_in_series, weakest_other }
+import ./wiring { could_give, end_of, first_of, is_in_series, weakest_other }
 import ./workbook { Workbook }
+
+part proofs/matching
 
 // With the layer at this thickness, the current of its own cell and of the weakest other one.
 pub data Trial { thickness: Thickness, own: Int, others: Int }
@@ -112,10 +114,24 @@ pub fn suggest(book: Workbook, stack: Stack, layer: Size) -> Suggestion {
     succeeds
   }
 
+  // When it says that no thickness matches, its reason is true at every thickness.
+  claim if optics.thicker_is_never_clearer() and fails NoMatch.never_behind {
+    every thickness: Thickness { not is_behind_at(book, stack, layer, thickness) }
+  }
+
+  claim if optics.thicker_is_never_clearer() and fails NoMatch.always_behind {
+    every thickness: Thickness { is_behind_at(book, stack, layer, thickness) }
+  }
+
   claim if succeeds {
     result.present.thickness == stack.layers[layer].thickness
       and result.present.is_true_of(book, stack, layer)
       and result.matched.is_true_of(book, stack, layer)
+  }
+
+  proof if layer < stack.layers.size and is_in_series(stack.joints, layer) {
+    one_trial_bounds_the_rest(book, stack, layer, thinnest)
+    one_trial_bounds_the_rest(book, stack, layer, thickest)
   }
 
   if try_thickness(book, stack, layer, thinnest).keeps_up() { fail NoMatch.never_behind }

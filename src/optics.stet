@@ -40,6 +40,19 @@ pub spec fn share_through(absorption: Absorption, thickness: Thickness) -> Trans
   }
 }
 
+// The proofs about the best thickness take this for granted, and optics.tests tries it.
+pub spec fn thicker_is_never_clearer() -> Bool {
+  every absorption: Absorption {
+    every thin: Thickness {
+      every thick: Thickness {
+        if thin <= thick {
+          share_through(absorption, thick) <= share_through(absorption, thin)
+        }
+      }
+    }
+  }
+}
+
 // What gets through is rounded to the nearest unit, and the layer absorbs the rest.
 fn let_through(incoming: Light, share: Transmittance) -> Light {
   claim result <= incoming
@@ -93,4 +106,37 @@ pub proof fn lower_shares_are_ignored(
   require every at in 0..=layer { a[at] == b[at] }
 
   claim follow(light, a)[layer].absorbed == follow(light, b)[layer].absorbed
+}
+
+// The shares are the same, but for one that's no greater in `darker`.
+pub spec fn is_darker(shares: [Transmittance], darker: [Transmittance], layer: Int) -> Bool {
+  darker.size == shares.size and every at, share in shares {
+    if at == layer { darker[at] <= share } else { darker[at] == share }
+  }
+}
+
+// However the light is rounded, no more of it gets past a darker layer, and no other layer gains.
+pub proof fn darker_layer_dims_the_rest(
+  light: Light,
+  shares: [Transmittance],
+  darker: [Transmittance],
+  layer: Int,
+  depth: Int,
+) {
+  require is_darker(shares, darker, layer) and 0 <= depth <= shares.size
+  decreases depth
+
+  claim left_at(light, darker, depth) <= left_at(light, shares, depth)
+  claim if depth <= layer {
+    left_at(light, darker, depth) == left_at(light, shares, depth)
+  }
+
+  claim if depth != layer and depth < shares.size {
+    left_at(light, darker, depth) - left_at(light, darker, depth + 1)
+      <= left_at(light, shares, depth) - left_at(light, shares, depth + 1)
+  }
+
+  if depth > 0 {
+    darker_layer_dims_the_rest(light, shares, darker, layer, depth - 1)
+  }
 }

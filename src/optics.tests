@@ -25,3 +25,16 @@ test "a thicker layer never lets more through" (
 ) {
   expect transmittance(absorption, max(a, b)) <= transmittance(absorption, min(a, b))
 }
+
+// A slip in `exp` would show between neighbors, and most of all in the clearest material.
+test "one more nanometer never lets more through" (absorption: Absorption, from: Thickness) {
+  for thickness in from..min(from + 1000, thickest) {
+    expect transmittance(absorption, thickness + 1) <= transmittance(absorption, thickness)
+  }
+}
+
+test "the clearest material darkens steadily, over every thickness" {
+  expect every thickness in thinnest..thickest {
+    transmittance(0.001, thickness + 1) <= transmittance(0.001, thickness)
+  }
+}
