@@ -91,15 +91,76 @@ fn try_thickness(book: Workbook, take stack: Stack, layer: Size, thickness: Thic
   Trial { thickness, own: circuit.cells[own].current, others: weakest.current }
 }
 
+// `question` gives this answer for the trial of this thickness.
+spec fn answers(
+  book: Workbook,
+  stack: Stack,
+  layer: Int,
+  thickness: Int,
+  question: fn(Trial) -> Bool,
+  answer: Bool,
+) -> Bool {
+  any trial: Trial {
+    trial.thickness == thickness
+      and trial.is_true_of(book, stack, layer)
+      and question(trial) == answer
+  }
+}
+
 // `is_enough` has to hold at `thickest`, and for anything thicker than where it first does.
-fn thinnest_where<E>(is_enough: fn(Thickness) -> Bool fails E) -> Thickness {
+fn thinnest_where(
+  book: Workbook,
+  stack: Stack,
+  layer: Size,
+  is_enough: fn(Trial) -> Bool,
+) -> Thickness {
+  claim if is_in_series(stack.joints, layer) { succeeds }
+  claim if succeeds and result > thinnest {
+    answers(book, stack, layer, result - 1, is_enough, false)
+  }
+
+  claim if succeeds and result < thickest { answers(book, stack, layer, result, is_enough, true) }
+
   var low: Thickness = thinnest, high: Thickness = thickest
   while low < high {
+    invariant low <= high
+    invariant low == thinnest or answers(book, stack, layer, low - 1, is_enough, false)
+    invariant high == thickest or answers(book, stack, layer, high, is_enough, true)
+
     middle = (low + high) / 2
-    if is_enough(middle) { high = middle } else { low = middle + 1 }
+    trial = try_thickness(book, copy stack, layer, middle)
+    if is_enough(trial) { high = middle } else { low = middle + 1 }
   }
 
   low
+}
+
+// No thickness makes the group deliver more, and none that's thinner makes it deliver as much.
+spec fn is_best(book: Workbook, stack: Stack, layer: Int, best: Thickness) -> Bool {
+  every other: Thickness {
+    (current, most) =
+      (delivered_at(book, stack, layer, other), delivered_at(book, stack, layer, best))
+    if other < best { current < most } else { current <= most }
+  }
+}
+
+fn best_thickness(book: Workbook, stack: Stack, layer: Size) -> Thickness {
+  proved require layer < stack.layers.size and is_in_series(stack.joints, layer)
+  proved require is_behind_at(book, stack, layer, thinnest)
+  proved require not is_behind_at(book, stack, layer, thickest)
+
+  claim succeeds and if optics.thicker_is_never_clearer() { is_best(book, stack, layer, result) }
+
+  // The currents may cross between two whole nanometers, and either side can be the better one.
+  crossing = thinnest_where(book, stack, layer, trial => trial.keeps_up())
+  most = max(
+    try_thickness(book, stack, layer, crossing - 1).delivered(),
+    try_thickness(book, stack, layer, crossing).delivered(),
+  )
+
+  best = thinnest_where(book, stack, layer, trial => trial.own >= most)
+  proof search_finds_the_best(book, stack, layer, crossing, most, best)
+  best
 }
 
 // Suggests the least thickness at which the layer's group delivers the most that it can.
@@ -129,6 +190,17 @@ pub fn suggest(book: Workbook, stack: Stack, layer: Size) -> Suggestion {
       and result.matched.is_true_of(book, stack, layer)
   }
 
+  claim if optics.thicker_is_never_clearer() and succeeds {
+    is_best(book, stack, layer, result.matched.thickness)
+  }
+
+  // Taking it never lowers the group's current. The check at the end makes that so, whatever `exp`
+  // does.
+  claim if succeeds {
+    delivered_at(book, stack, layer, result.matched.thickness)
+      >= wiring.delivers(totals(book, stack.layers), stack.joints, layer)
+  }
+
   proof if layer < stack.layers.size and is_in_series(stack.joints, layer) {
     one_trial_bounds_the_rest(book, stack, layer, thinnest)
     one_trial_bounds_the_rest(book, stack, layer, thickest)
@@ -137,16 +209,14 @@ pub fn suggest(book: Workbook, stack: Stack, layer: Size) -> Suggestion {
   if try_thickness(book, stack, layer, thinnest).keeps_up() { fail NoMatch.never_behind }
   if not try_thickness(book, stack, layer, thickest).keeps_up() { fail NoMatch.always_behind }
 
-  // The currents may cross between two whole nanometers, and either side can be the better one.
-  crossing = thinnest_where(thickness => try_thickness(book, stack, layer, thickness).keeps_up())
-  most = max(
-    try_thickness(book, stack, layer, crossing - 1).delivered(),
-    try_thickness(book, stack, layer, crossing).delivered(),
-  )
-
-  best = thinnest_where(thickness => try_thickness(book, stack, layer, thickness).own >= most)
-  Suggestion {
-    present: try_thickness(book, stack, layer, stack.layers[layer].thickness),
-    matched: try_thickness(book, stack, layer, best),
+  present = try_thickness(book, stack, layer, stack.layers[layer].thickness)
+  matched = try_thickness(book, stack, layer, best_thickness(book, stack, layer))
+  if matched.delivered() < present.delivered() {
+    // Only a fault in `exp` could lead here.
+    prove not optics.thicker_is_never_clearer()
+    panic("a thicker layer is never clearer")
   }
+
+  prove resized(stack, layer, present.thickness) == stack.layers
+  Suggestion { present, matched }
 }

@@ -101,3 +101,19 @@ pub proof fn weakest_other_is_a_rival(absorbed: [Int], joints: [Joint], layer: I
 
   cell_is_inside_group(joints, layer)
 }
+
+pub proof fn weaker_side_delivers(absorbed: [Int], joints: [Joint], layer: Int) {
+  require 0 <= layer <= joints.size and is_in_series(joints, layer)
+
+  claim delivers(absorbed, joints, layer)
+    == min(could_give(absorbed, joints, layer), weakest_other(absorbed, joints, layer))
+
+  cell_is_inside_group(joints, layer)
+  weakest_other_is_a_rival(absorbed, joints, layer)
+  (first, end) = (first_of(joints, :cell, layer), end_of(joints, :cell, layer))
+  prove every other in first..end {
+    could_give(absorbed, joints, other) == could_give(absorbed, joints, layer)
+  } by {
+    prove first_of(joints, :cell, other) == first and end_of(joints, :cell, other) == end
+  }
+}

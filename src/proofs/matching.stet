@@ -154,3 +154,35 @@ proof fn one_trial_bounds_the_rest(book: Workbook, stack: Stack, layer: Int, tri
     thickening_favors_own_cell(book, stack, layer, min(other, tried), max(other, tried))
   }
 }
+
+// The cell first keeps up at `crossing`, and first could give `most` at `best`.
+proof fn search_finds_the_best(
+  book: Workbook,
+  stack: Stack,
+  layer: Int,
+  crossing: Thickness,
+  most: Int,
+  best: Thickness,
+) {
+  require 0 <= layer < stack.layers.size and is_in_series(stack.joints, layer)
+  require crossing > thinnest and is_behind_at(book, stack, layer, crossing - 1)
+  require not is_behind_at(book, stack, layer, crossing)
+  require most
+    == max(own_at(book, stack, layer, crossing - 1), others_at(book, stack, layer, crossing))
+  require best == thinnest or own_at(book, stack, layer, best - 1) < most
+  require best == thickest or own_at(book, stack, layer, best) >= most
+
+  claim if optics.thicker_is_never_clearer() { is_best(book, stack, layer, best) }
+
+  prove every other: Thickness {
+    delivered_at(book, stack, layer, other)
+      == min(own_at(book, stack, layer, other), others_at(book, stack, layer, other))
+  } by {
+    wiring.weaker_side_delivers(totals(book, resized(stack, layer, other)), stack.joints, layer)
+  }
+
+  one_trial_bounds_the_rest(book, stack, layer, crossing - 1)
+  one_trial_bounds_the_rest(book, stack, layer, crossing)
+  one_trial_bounds_the_rest(book, stack, layer, max(best - 1, thinnest))
+  one_trial_bounds_the_rest(book, stack, layer, best)
+}
