@@ -5,6 +5,7 @@ import ./matching { Suggestion }
 import ./optics { Thickness }
 import ./stack { Layer, Stack }
 import ./units
+import ./wiring
 import ./workbook { Workbook }
 
 part inputs, questions

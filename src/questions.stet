@@ -89,7 +89,24 @@ pub fn App.pick(edit self, picker: Picker) {
   }
 }
 
+// What the selected layer's series group delivers.
+spec fn App.delivers(self) -> Int {
+  selected = @book.stacks.get(@cursor.stack) else return 0
+  wiring.delivers(analysis.totals(@book.value, selected.layers), selected.joints, @cursor.layer)
+}
+
+// What it would deliver at the suggested thickness.
+spec fn App.would_deliver(self, suggestion: Suggestion) -> Int {
+  selected = @book.stacks.get(@cursor.stack) else return 0
+  matching.delivered_at(@book.value, selected, @cursor.layer, suggestion.matched.thickness)
+}
+
 pub fn App.suggest_thickness(edit self) {
+  claim @book == old @book and @cursor == old @cursor
+  claim if (old @dialog) is none and @dialog is some(:suggestion(offered)) {
+    @would_deliver(offered) >= @delivers()
+  }
+
   suggestion = matching.suggest(@book.value, @stack(), @cursor.layer) catch reason {
     return @say(reason.message)
   }
@@ -98,6 +115,7 @@ pub fn App.suggest_thickness(edit self) {
 }
 
 pub fn App.accept(edit self, suggestion: Suggestion) {
+  claim @delivers() == (old self).would_deliver(suggestion)
   claim (old self).is_alike_above(self, old @cursor.layer)
 
   @dialog = none
