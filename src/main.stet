@@ -12,6 +12,11 @@ import ./comparison_file
 import ./storage { Storage }
 import ./view
 
+// A file is only ever replaced whole, and only by the two functions that first look at what it
+// holds.
+claim never uses files except [files.read, io.update]
+claim never uses io.update except [Storage.save, comparison_file.save]
+
 // Follows light down through stacks of solar cells.
 data Options {
   file: cli.File?,        // keeps the spectrum, materials and stacks (default: solarstack.json)

@@ -61,6 +61,22 @@ test "work outlasts a hangup, a kill and a power cut" with scenarios {
   })
 }
 
+test "a kill or a power cut in the middle of a save leaves the old workbook or the new one"
+    with scenarios {
+  scenarios.run(main.main, autostart: false, () => {
+    program = start("lab.json")
+    press(program, "t321\r", "321 nm")
+    scenarios.wait(1s)
+
+    simulate(() => {
+      program.type_text("t432\r")
+      scenarios.wait(1s)
+    })
+
+    expect top_thickness(read_file("lab.json")) is 321 | 432
+  })
+}
+
 test "of two runs that change one file at once, one saves and the other prints its work"
     with scenarios {
   scenarios.run(main.main, autostart: false, () => {

@@ -23,6 +23,22 @@ test "a failing disk leaves a whole workbook, and the next save succeeds" {
   expect open("lab.json").1 == lit_by(1)
 }
 
+test "what another copy has saved is never replaced, even after a save that failed" {
+  var mine = open("lab.json").0
+  mine.save(lit_by(1))
+  simulate(() => {
+    mine.save(lit_by(2)) catch io.Error(_) {}
+  })
+
+  var theirs = open("lab.json").0
+  theirs.save(lit_by(3))
+  for light in [u8(4), 2, 1] {
+    expect mine.save(lit_by(light)) fails io.Error { reason: :changed, .. }
+  }
+
+  expect open("lab.json").1 == lit_by(3)
+}
+
 test "a file that breaks a rule is refused" {
   (good, bad) = each(
     (`"material":4`, `"material":5`),
