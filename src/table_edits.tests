@@ -96,6 +96,21 @@ fn TableEdit.keys(self) -> Text {
 }
 
 test "typing into the table does what editing a plain table does" (steps: Steps) {
+  check_steps(steps)
+}
+
+test "an edit lands on the selected entry, wherever that is" {
+  change = each(
+    TableEdit.enter(77),
+    TableEdit.move_band(:green),
+    TableEdit.remove_band,
+    TableEdit.rename_material(:dye),
+    TableEdit.remove_material,
+  )
+  check_steps([Step { row: u8(each(0..9)), column: u8(each(0..6)), change }])
+}
+
+fn check_steps(steps: [Step]) {
   // This leaves materials that can be deleted both before and after one that's in use.
   var page = after("m{driver.down.repeat(3)}\r\t\t{driver.down}dd\t\t")
   var plain = PlainTable.of(page.app.book.value)
