@@ -125,8 +125,6 @@ pub proof fn lower_edits_are_ignored(
     }
   }
 
-  prove after.stacks[stack].layers.get(upper) == before.stacks[stack].layers.get(upper)
-
   optics.lower_shares_are_ignored(
     before.bands[band].light,
     shares(before, before.stacks[stack].layers, band),

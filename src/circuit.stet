@@ -50,8 +50,6 @@ fn runs(is_cut: [Bool]) -> List<Span> {
 
   var spans = List<Span>(), first = 0
   for at, ends_run in is_cut {
-    invariant 0 <= first <= at and covers(spans, first)
-
     if ends_run {
       spans.push(Span { first, end: at + 1 })
       first = at + 1
@@ -126,7 +124,6 @@ pub proof fn Circuit.finds_each_layer(self, absorbed: [Int], joints: [Joint], la
   claim @group_of(@cell_of(layer)).current == delivers(absorbed, joints, layer)
 
   @has_every_layer(absorbed, joints, layer)
-  @cell_is_as_wired(absorbed, joints, @cell_of(layer), layer)
   @group_is_as_wired(absorbed, joints, @group_of(@cell_of(layer)), @cell_of(layer), layer)
 }
 

@@ -67,26 +67,13 @@ fn try_thickness(book: Workbook, take stack: Stack, layer: Size, thickness: Thic
   own = circuit.cell_of(layer)
   group = circuit.group_of(own).cells
   others = circuit.cells[group.first..own] + circuit.cells[own + 1..group.end]
+
   spec absorbed = totals(book, stack.layers)
-  prove stack.layers == resized(old stack, layer, thickness)
   proof circuit.finds_each_layer(absorbed, stack.joints, layer)
   proof circuit.others_are_as_wired(absorbed, stack.joints, circuit.group_of(own), own, layer)
 
   weakest = others.min_by(cell => cell.current) else fail NoMatch.not_in_series
-  prove every at in group.first..group.end {
-    at == own
-      or circuit.cells[at] == others[if at < own { at - group.first } else { at - group.first - 1 }]
-  }
 
-  prove every at in group.first..group.end {
-    at == own or weakest.current <= circuit.cells[at].current
-  }
-
-  prove any at in group.first..group.end {
-    at != own and weakest.current == circuit.cells[at].current
-  }
-
-  prove weakest.current == weakest_other(absorbed, stack.joints, layer)
   prove min(circuit.cells[own].current, weakest.current) == circuit.group_of(own).current
   Trial { thickness, own: circuit.cells[own].current, others: weakest.current }
 }
@@ -123,9 +110,9 @@ fn thinnest_where(
 
   var low: Thickness = thinnest, high: Thickness = thickest
   while low < high {
-    invariant low <= high
-    invariant low == thinnest or answers(book, stack, layer, low - 1, is_enough, false)
-    invariant high == thickest or answers(book, stack, layer, high, is_enough, true)
+    // Each end that has moved did so on a trial, so the two meet where the answer changes.
+    invariant (low == thinnest or answers(book, stack, layer, low - 1, is_enough, false))
+      and (high == thickest or answers(book, stack, layer, high, is_enough, true))
 
     middle = (low + high) / 2
     trial = try_thickness(book, copy stack, layer, middle)
@@ -217,6 +204,5 @@ pub fn suggest(book: Workbook, stack: Stack, layer: Size) -> Suggestion {
     panic("a thicker layer is never clearer")
   }
 
-  prove resized(stack, layer, present.thickness) == stack.layers
   Suggestion { present, matched }
 }

@@ -80,9 +80,6 @@ pub spec fn is_rival(joints: [Joint], layer: Int, other: Int) -> Bool {
 pub proof fn cell_is_inside_group(joints: [Joint], layer: Int) {
   claim first_of(joints, :group, layer) <= first_of(joints, :cell, layer)
   claim end_of(joints, :cell, layer) <= end_of(joints, :group, layer)
-
-  prove not continues(joints, :cell, first_of(joints, :group, layer) - 1)
-  prove not continues(joints, :cell, end_of(joints, :group, layer) - 1)
 }
 
 pub proof fn weakest_other_is_a_rival(absorbed: [Int], joints: [Joint], layer: Int) {
@@ -98,8 +95,6 @@ pub proof fn weakest_other_is_a_rival(absorbed: [Int], joints: [Joint], layer: I
     is_rival(joints, layer, other)
       and weakest_other(absorbed, joints, layer) == could_give(absorbed, joints, other)
   }
-
-  cell_is_inside_group(joints, layer)
 }
 
 pub proof fn weaker_side_delivers(absorbed: [Int], joints: [Joint], layer: Int) {
@@ -107,13 +102,4 @@ pub proof fn weaker_side_delivers(absorbed: [Int], joints: [Joint], layer: Int) 
 
   claim delivers(absorbed, joints, layer)
     == min(could_give(absorbed, joints, layer), weakest_other(absorbed, joints, layer))
-
-  cell_is_inside_group(joints, layer)
-  weakest_other_is_a_rival(absorbed, joints, layer)
-  (first, end) = (first_of(joints, :cell, layer), end_of(joints, :cell, layer))
-  prove every other in first..end {
-    could_give(absorbed, joints, other) == could_give(absorbed, joints, layer)
-  } by {
-    prove first_of(joints, :cell, other) == first and end_of(joints, :cell, other) == end
-  }
 }

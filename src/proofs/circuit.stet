@@ -45,13 +45,6 @@ pub proof fn Circuit.cell_is_as_wired(
   claim @cells[cell].layers.first == first_of(joints, :cell, layer)
   claim @cells[cell].layers.end == end_of(joints, :cell, layer)
   claim @cells[cell].current == could_give(absorbed, joints, layer)
-
-  span = @cells[cell].layers
-  prove @spans()[cell] == span and span.end <= absorbed.size
-  prove cell == 0 or @cells[cell - 1].layers.end == span.first
-  prove not wiring.continues(joints, :cell, span.first - 1)
-  prove every at in span.first..span.end - 1 { wiring.continues(joints, :cell, at) }
-  run_is_unique(joints, :cell, span.first, span.end, layer)
 }
 
 proof fn run_is_unique(joints: [Joint], unit: wiring.Unit, first: Int, end: Int, layer: Int) {
@@ -89,36 +82,24 @@ pub proof fn Circuit.group_has_its_layers(
 
   (spans, top, bottom) = (@spans(), group.cells.first, group.cells.end - 1)
   (first, end) = (spans[top].first, spans[bottom].end)
-  prove every at in top..=bottom { first <= spans[at].first and spans[at].end <= end } by {
-    spans_rise(spans, absorbed.size, top, at)
-    spans_rise(spans, absorbed.size, at, bottom)
-  }
+  prove every at in top..=bottom { first <= spans[at].first and spans[at].end <= end }
 
   prove every other in first..end {
     top <= holder(spans, other) <= bottom
       and spans[holder(spans, other)].first <= other < spans[holder(spans, other)].end
   } by {
     if holder(spans, other) < top { spans_rise(spans, absorbed.size, holder(spans, other), top) }
-    if holder(spans, other) > bottom {
-      spans_rise(spans, absorbed.size, bottom, holder(spans, other))
-    }
   }
 
   prove every other in first..end - 1 { wiring.continues(joints, :group, other) } by {
     prove @cells[holder(spans, other)].layers.first
       <= other
       < @cells[holder(spans, other)].layers.end
-    cases other == @cells[holder(spans, other)].layers.end - 1
   }
 
-  prove not wiring.continues(joints, :group, end - 1)
   prove not wiring.continues(joints, :group, first - 1) by {
     if @groups.find(group) is some(index) {
       prove @groups.map(each => each.cells)[index].first == top
-      if index > 0 {
-        prove @groups[index - 1].cells.end == top
-        prove @cells[top - 1].layers.end == first
-      }
     }
   }
 
@@ -145,8 +126,6 @@ pub proof fn Circuit.group_is_as_wired(
     every other in @cells[at].layers.first..@cells[at].layers.end {
       @cells[at].current == could_give(absorbed, joints, other)
     }
-  } by {
-    @cell_is_as_wired(absorbed, joints, at, other)
   }
 
   prove every at in group.cells.first..group.cells.end { group.current <= @cells[at].current }
@@ -204,12 +183,5 @@ pub proof fn Circuit.others_are_as_wired(
     )
   }
 
-  if wiring.is_in_series(joints, layer) {
-    wiring.weakest_other_is_a_rival(absorbed, joints, layer)
-    prove every at in group.cells.first..group.cells.end {
-      at == cell or wiring.weakest_other(absorbed, joints, layer) <= @cells[at].current
-    } by {
-      prove @cells[at].current == could_give(absorbed, joints, @cells[at].layers.first)
-    }
-  }
+  if wiring.is_in_series(joints, layer) { wiring.weakest_other_is_a_rival(absorbed, joints, layer) }
 }

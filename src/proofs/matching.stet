@@ -106,7 +106,6 @@ proof fn thickening_favors_own_cell(
   claim others_at(book, stack, layer, less) >= others_at(book, stack, layer, more)
 
   (thin, thick, joints) = (resized(stack, layer, less), resized(stack, layer, more), stack.joints)
-  prove is_darker(book, thin, thick, layer)
   run_gains_or_loses(
     book,
     thin,
@@ -121,7 +120,6 @@ proof fn thickening_favors_own_cell(
         <= could_give(totals(book, thin), joints, other)
     }
   } by {
-    prove not wiring.is_with(joints, :cell, other, layer)
     run_gains_or_loses(
       book,
       thin,
@@ -133,7 +131,6 @@ proof fn thickening_favors_own_cell(
   }
 
   wiring.weakest_other_is_a_rival(totals(book, thin), joints, layer)
-  wiring.weakest_other_is_a_rival(totals(book, thick), joints, layer)
 }
 
 // So what holds at one thickness bounds every other.
@@ -184,5 +181,4 @@ proof fn search_finds_the_best(
   one_trial_bounds_the_rest(book, stack, layer, crossing - 1)
   one_trial_bounds_the_rest(book, stack, layer, crossing)
   one_trial_bounds_the_rest(book, stack, layer, max(best - 1, thinnest))
-  one_trial_bounds_the_rest(book, stack, layer, best)
 }
