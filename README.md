@@ -48,18 +48,27 @@ Light is counted in whole units of photon flux, and each unit that's absorbed gi
 Light is *used* if it becomes delivered current, and *held back* if a cell absorbs it but a weaker cell in series is in the way. There are no voltages, so the share that's used isn't an efficiency.
 
 ## What's proved
-For any workbook and any stack, in every calculation that finishes:
+For any workbook and any stack, in every calculation or edit that finishes:
 - In each band, a layer receives just what the one above transmitted, and absorbs or transmits all of it. What the layers absorb and what passes through add up to exactly what came in.
-- Two stacks that are alike down to a layer absorb the same in that layer, whatever lies below it and however they're wired.
-- Cells and series groups follow the wiring, with each layer in one cell and each cell in one group. A cell's current is what its layers absorb, and a group delivers exactly its weakest cell's current.
+- Two stacks that are alike down to a layer absorb the same in that layer, whatever lies below it and however they're wired. Resizing, adding or deleting a layer, changing its material, or having two trade places leaves what the layers above absorb. Rewiring leaves what every layer absorbs.
+- A stack's cells and series groups follow its own joints, with each of its layers in one cell and each cell in one group. A cell's current is what its layers absorb, and a group delivers exactly its weakest cell's current.
 - A cell is found to hold back its group just when no other there is weaker, and one is stronger.
-- Adding or deleting a band leaves the other bands' numbers alone. Deleting a material leaves every layer made of what it was.
+- A match is refused just when the cell is wired by itself, keeps up even at 1 nm, or is the weakest even at 10 mm, and for that reason. A suggestion's currents are the ones that the stack has at those thicknesses.
+- Adding, deleting or moving a band leaves the other bands' numbers alone, and a band keeps its own at a new wavelength. Setting one value changes no other. Adding, renaming or deleting a material leaves every layer made of what it was, and the other materials as they were.
+- Bands are in order of wavelength, with none repeated. Every material and stack has a name, and no two materials or two stacks share one. A file is refused for its wavelengths or names just when they break this.
+- The program only ever replaces a file whole, and only as it saves the workbook or the comparison.
 
-These are only tested:
-- That the share a layer transmits is the exponential above.
-- That a suggestion is the least thickness at which the group delivers the most, so that taking it never lowers that current.
-- That a band keeps its numbers when its wavelength changes, and the totals of light used and held back.
-- That each key makes the edit that it should, undo, and that the screen and the CSV show what was calculated.
-- That the saved workbook survives a failing disk, a power cut and a second copy of the program.
+The prover can't see into `exp`. So these are proved *given that a thicker layer never lets a greater share through*, which is only tested:
+- A suggestion is the least thickness at which the group delivers the most.
+- When no thickness matches, the reason is true at every thickness.
+
+That taking a suggestion never lowers the group's current follows from the first. It's also checked on every call, so it holds whatever `exp` does. That no key changes the stack or the selection while a suggestion is on offer is only tested.
+
+These are only tested too:
+- That the share a layer transmits is the exponential above, rounded to the nearest unit.
+- The totals of light used and held back.
+- Which names count as blank, or as the same.
+- That each key makes the edit that it should, that a typed value goes to the selected entry, undo, and that the screen and the CSV show what was calculated.
+- That the saved workbook reads back the same, and survives a failing disk, a kill or a power cut during a save, and a second copy of the program.
 
 Ranges are checked as a number is typed or a file is read. Indexes and overflow are checked at run time where they aren't proved.

@@ -43,6 +43,13 @@ test "a matching thickness is shown, and used only after Enter" {
   expect after("]f").shows("this cell isn't in series")
 }
 
+test "when no thickness matches, the screen gives the right reason" {
+  expect after("{down}f").shows("this cell is the weakest, even with this layer at 10 mm")
+
+  // Under the silicon the perovskite is in the dark, so a third cell can't be weaker.
+  expect after("ja\rf").shows("another cell is as weak or weaker")
+}
+
 // A suggestion is only good for the layer and the stack that it was worked out for.
 test "no key changes the selection or the stack under an open suggestion" {
   key = each(down, "]", "j", "w", "d", "+", "u", "\t")
