@@ -94,6 +94,21 @@ test "of two runs that change one file at once, one saves and the other prints i
   })
 }
 
+test "a run that couldn't save a match doesn't undo it once another run has" with scenarios {
+  scenarios.run(main.main, autostart: false, () => {
+    (idle, busy) = (start("lab.json"), start("lab.json"))
+    press(busy, "t300\r", "300 nm")
+    scenarios.wait(1s)
+    press(idle, "f\r", "Not saved")
+    press(idle, "u", "600 nm")
+
+    press(busy, "f\r", "291 nm")
+    expect quit(busy) == 0
+    scenarios.wait(2s)
+    expect top_thickness(read_file("lab.json")) == 291 and screen(idle).contains("Not saved")
+  })
+}
+
 test "a file that isn't a workbook is left alone" with scenarios {
   scenarios.run(main.main, autostart: false, () => {
     write_file("essay.txt", "On sunlight")
