@@ -39,6 +39,42 @@ test "what another copy has saved is never replaced, even after a save that fail
   expect open("lab.json").1 == lit_by(3)
 }
 
+// There are few workbooks, so that two copies often come to the same one.
+type FewLights = u8 where it < 3
+type Act = save(FewLights) | reopen
+
+// What a copy last read or wrote, and whether it has been refused since.
+data Writer { storage: Storage, seen: Frozen<Workbook>, was_refused: Bool = false }
+
+fn Writer.new() -> Writer {
+  (storage, seen) = open("lab.json")
+  Writer { storage, seen }
+}
+
+test "a copy replaces just what it last read or wrote, whatever two of them do" (
+  acts: List<(Bool, Act)>,
+) {
+  var writers = [Writer.new(), Writer.new()]
+  for (is_second, act) in acts.first_items(12) {
+    edit writer = writers[if is_second { 1 } else { 0 }]
+    :save(light) = act else {
+      writer = Writer.new()
+      continue
+    }
+
+    (book, before) = (lit_by(light), open("lab.json").1)
+    if before == writer.seen {
+      writer.storage.save(book)
+      expect open("lab.json").1 == book
+      (writer.seen, writer.was_refused) = (book, false)
+    } else if writer.was_refused or book != writer.seen {
+      expect writer.storage.save(book) fails io.Error { reason: :changed, .. }
+      expect open("lab.json").1 == before
+      writer.was_refused = true
+    }
+  }
+}
+
 test "a file that breaks a rule is refused" {
   (good, bad) = each(
     (`"material":4`, `"material":5`),
