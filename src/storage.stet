@@ -33,13 +33,14 @@ pub fn Storage.save(edit self, book: Frozen<Workbook>) {
   contents = (json.pretty(json.encode(book.value.contents())) + "\n").into_bytes()
   digest = sha256.sha256(contents)
   @saved = none
-  @expected.push_unique(digest)
 
   io.update(@path, wait: 2s, found => {
     if found is some(bytes) and not @expected.has(sha256.sha256(bytes)) {
       fail io.error(@path, :changed)
     }
 
+    // Only from here on can these bytes in the file be ours, and not another copy's.
+    @expected.push_unique(digest)
     contents
   })
 
