@@ -157,3 +157,18 @@ test "a comparison never replaces the workbook, and a failure is shown" with sce
     press(start("--comparison nowhere/out.csv"), "s", "The comparison wasn't saved")
   })
 }
+
+test "a comparison doesn't take the name of a workbook that's yet to be saved" with scenarios {
+  (arguments, file) = each(
+    ("lab.json --comparison lab.json", "lab.json"),
+    ("lab.json --comparison ./lab.json", "lab.json"),
+    ("--comparison solarstack.json", "solarstack.json"),
+    ("comparison.csv", "comparison.csv"),
+  )
+
+  scenarios.run(main.main, autostart: false, () => {
+    program = start(arguments)
+    program.type_text("s+")
+    expect quit(program) == 0 and top_thickness(read_file(file)) == 610
+  })
+}
