@@ -57,14 +57,20 @@ fn cell_rows(book: Workbook) -> List<List<Text>> {
   rows
 }
 
-pub data NotAComparison {}
+pub table Taken | message: Str {
+  by_workbook   | "is the workbook's file, so the comparison wasn't saved."
+  by_other      | "holds something else, so it wasn't replaced."
+}
 
 // Replaces an earlier comparison, but no other kind of file.
-pub fn save(path: Path, book: Workbook) {
+pub fn save(path: Path, book: Workbook, book_path: Path) {
+  // Unlike `is_same_file`, this works before the workbook's file has been created.
+  if io.is_within(path, book_path) { fail Taken.by_workbook }
+
   contents = to_csv(cell_rows(book)).into_bytes()
   io.update(path, wait: 2s, found => {
     if found is some(bytes) and not bytes.is_empty() and not bytes.starts_with(to_csv([])) {
-      fail NotAComparison {}
+      fail Taken.by_other
     }
 
     contents

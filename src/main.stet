@@ -39,10 +39,9 @@ fn State.autosave(edit self) {
 
 fn State.save_comparison(edit self) {
   @app.notice = "The comparison is saved in {@comparison.display()}."
-  comparison_file.save(@comparison, @app.book.value) catch e {
+  comparison_file.save(@comparison, @app.book.value, @storage.path) catch e {
     @app.notice = match e {
-      comparison_file.NotAComparison(_) =>
-        "{@comparison.display()} holds something else, so it wasn't replaced."
+      comparison_file.Taken(taken) => "{@comparison.display()} {taken.message}"
       io.Error(reason) => "The comparison wasn't saved: {reason}"
     }
   }

@@ -151,7 +151,10 @@ test "a comparison never replaces the workbook, and a failure is shown" with sce
     program = start("lab.json --comparison lab.json")
     program.type_text("+")
     scenarios.wait(1s)
-    press(program, "s", "lab.json holds something else")
+    press(program, "s", "lab.json is the workbook's file")
+    expect top_thickness(read_file("lab.json")) == 610
+
+    press(start("--comparison lab.json"), "s", "lab.json holds something else")
     expect top_thickness(read_file("lab.json")) == 610
 
     press(start("--comparison nowhere/out.csv"), "s", "The comparison wasn't saved")

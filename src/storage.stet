@@ -8,7 +8,7 @@ import ./workbook { Contents, Workbook }
 type Digest = [u8; 32]
 
 pub type Storage {
-  path: Path,
+  pub readonly path: Path,
   // The workbook that needs no saving. After a save has failed, there's none.
   saved: Frozen<Workbook>?,
   // What the file may hold if nobody else has changed it. A save that failed may still have landed,
