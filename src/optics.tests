@@ -4,6 +4,16 @@ test "one absorption length lets 1/e through" {
   expect transmittance(0.5, thickest) == 606_530_660
 }
 
+fn transmitted(light: Light, absorption: Absorption, thickness: Thickness) -> Light {
+  follow(light, [transmittance(absorption, thickness)])[0].transmitted
+}
+
+// The exact amounts were worked out apart from this program, to 40 digits.
+test "light that's close to half a unit is rounded the right way" {
+  expect transmitted(16_000, 5000, 20_747) == 0  // 0.4999956
+  expect transmitted(5400, 16, 195_348) == 3951  // 3950.5000015
+}
+
 test "the ends of the ranges are clear and opaque" {
   expect transmittance(0, thickest) == transparent
   expect transmittance(10_000_000, thickest) == 0
