@@ -56,6 +56,7 @@ pub spec fn thicker_is_never_clearer() -> Bool {
 // What gets through is rounded to the nearest unit, and the layer absorbs the rest.
 fn let_through(incoming: Light, share: Transmittance) -> Light {
   claim result <= incoming
+  claim -transparent < 2 * (result * transparent - incoming * share) <= transparent
 
   (incoming * share + transparent / 2) / transparent
 }

@@ -14,6 +14,21 @@ test "light that's close to half a unit is rounded the right way" {
   expect transmitted(5400, 16, 195_348) == 3951  // 3950.5000015
 }
 
+// Most drawn layers are opaque, so this thins each one until it's clear.
+test "a layer transmits the whole number nearest to the law's" (
+  light: Light,
+  absorption: Absorption,
+  drawn: Thickness,
+) {
+  for halvings in 0..24 {
+    thickness: Thickness = max(drawn >> halvings, thinnest)
+    exact = F64(light) * (-F64(absorption.units * thickness) / 1e10).exp()
+
+    // The millionth is for the floats' own error, on a billion units.
+    expect (F64(transmitted(light, absorption, thickness)) - exact).abs() <= 0.5 + 1e-6
+  }
+}
+
 test "the ends of the ranges are clear and opaque" {
   expect transmittance(0, thickest) == transparent
   expect transmittance(10_000_000, thickest) == 0
