@@ -13,8 +13,9 @@ pub const thinnest = 1
 pub const thickest = 10_000_000
 pub type Thickness = Int where thinnest <= it <= thickest
 
-// The share of a band that a layer lets through, in billionths.
-const transparent = 1_000_000_000
+// The share of a band that a layer lets through, out of `transparent`. A step is a billionth of a
+// unit of the brightest band, so light is in effect rounded just once, by `let_through`.
+const transparent = 1_000_000_000_000_000_000
 pub type Transmittance = Int where 0 <= it <= transparent
 
 // What became of the light that reached one layer.
@@ -58,7 +59,7 @@ fn let_through(incoming: Light, share: Transmittance) -> Light {
   claim result <= incoming
   claim -transparent < 2 * (result * transparent - incoming * share) <= transparent
 
-  (incoming * share + transparent / 2) / transparent
+  Int((i128(incoming) * share + transparent / 2) / transparent)
 }
 
 // Each layer receives just what the one above let through, and absorbs or transmits all of it.

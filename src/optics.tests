@@ -1,11 +1,11 @@
-test "one absorption length lets 1/e through" {
-  expect transmittance(10_000, 1000) == 367_879_441
-  expect transmittance(1, thickest) == 367_879_441
-  expect transmittance(0.5, thickest) == 606_530_660
-}
-
 fn transmitted(light: Light, absorption: Absorption, thickness: Thickness) -> Light {
   follow(light, [transmittance(absorption, thickness)])[0].transmitted
+}
+
+test "one absorption length lets 1/e through" {
+  expect transmitted(1_000_000_000, 10_000, 1000) == 367_879_441
+  expect transmitted(1_000_000_000, 1, thickest) == 367_879_441
+  expect transmitted(1_000_000_000, 0.5, thickest) == 606_530_660
 }
 
 // The exact amounts were worked out apart from this program, to 40 digits.
@@ -37,7 +37,7 @@ test "the ends of the ranges are clear and opaque" {
 }
 
 test "each layer works on what the one above let through" {
-  expect follow(1001, [500_000_000, 100_000_000]) == [
+  expect follow(1001, [transparent / 2, transparent / 10]) == [
     Passage { incoming: 1001, absorbed: 500, transmitted: 501 },
     Passage { incoming: 501, absorbed: 451, transmitted: 50 },
   ]
