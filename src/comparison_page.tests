@@ -21,3 +21,8 @@ test "every stack but the last can be deleted" {
   expect not after("\t\t{down}d").shows("Separate tandem")
   expect after("\t\tddd").shows("▸Triple junction") and after("\t\tddd").shows("at least one stack")
 }
+
+test "a fourth cell's current isn't cut off" {
+  page = after("]]w{down}w{down}a\rw\t\t")
+  expect page.shows("0.000 mA/cm² from D")
+}
