@@ -1,4 +1,5 @@
-import ./driver { after, down }
+import ./driver { after, down, on_layer, up }
+import ./helpers { DrawnLayers, stack_of }
 
 test "each stack is listed with its layers, its currents and where its light goes" {
   page = after("\t\t")
@@ -25,4 +26,21 @@ test "every stack but the last can be deleted" {
 test "a fourth cell's current isn't cut off" {
   page = after("]]w{down}w{down}a\rw\t\t")
   expect page.shows("0.000 mA/cm² from D")
+}
+
+test "all of the selected stack's layers and currents are shown, wherever it's listed" (
+  drawn: DrawnLayers,
+) {
+  var page = on_layer(stack_of(drawn), 0)
+  page.press("n1\rn2\rn3\rn4\rn5\r\t\t")
+  for _ in 0..6 {
+    (book, stack) = (page.app.book.value, page.app.stack())
+    circuit = analyze(book, stack).circuit
+    (_, some(selected)) = page.screen.cut_text("▸{stack.name}") else panic("it isn't in view")
+    details = selected.lines()[1..].join(" ").words().list().join(" ")
+    expect details.starts_with(
+      "{wording.layout(book, stack, circuit)} {wording.deliveries(circuit)}"
+    )
+    page.press(up)
+  }
 }
