@@ -1,7 +1,8 @@
 // The page that lists every stack under the same light.
 import extra/term_ui as ui
 import extra/tui { Style }
-import ./analysis { analyze }
+import unicode/wrapping
+import ./analysis { Budget, analyze }
 import ./app { App }
 import ./paint { fitted, muted, run, strong }
 import ./units { percent }
@@ -9,24 +10,64 @@ import ./wording
 
 const name_width = 24
 const share_width = 10
-const rows_per_stack = 4
+const indent = "  "
+
+// So that a very tall stack's layers don't push its currents off the screen.
+const layout_rows = 6
 
 fn shares(columns: [Text]) -> Text { columns.map(text => text.pad_start(share_width)).join("") }
 
-fn stack_rows(app: App, at: Size, bar_width: Size) {
+// One stack in the list. Its layers and its currents are wrapped into rows.
+type Entry { at: Size, light: Budget, layout: List<Text>, deliveries: List<Text> }
+
+fn wrapped(text: Str, columns: Size) -> List<Text> {
+  wrapping
+    .at_spaces(text, F64(columns - indent.size), word => F64(tui.display_width(word)))
+    .map(row => indent + row)
+}
+
+fn Entry.new(app: App, at: Size, columns: Size) -> Entry {
   stack = app.book.stacks[at]
   results = analyze(app.book.value, stack)
-  light = results.budget()
-  (marker, style) = if at == app.cursor.stack { ("▸", paint.selected) } else { (" ", paint.slab) }
+  layout = wording.layout(app.book.value, stack, results.circuit)
+  Entry {
+    at,
+    light: results.budget(),
+    layout: wrapped(tui.truncate(layout, layout_rows * columns), columns),
+    deliveries: wrapped(wording.deliveries(results.circuit), columns),
+  }
+}
+
+fn Entry.rows(self) -> Int { 2 + @layout.size + @deliveries.size }
+
+fn Entry.show(self, app: App, bar_width: Size) {
+  (stack, light) = (app.book.stacks[@at], @light)
+  (marker, style) = if @at == app.cursor.stack { ("▸", paint.selected) } else { (" ", paint.slab) }
   name = [run(fitted("{marker}{stack.name}", name_width - 1), style), run(" ")]
   bar = paint.bar(light.used, light.held_back, light.total(), bar_width, Style { color: :green })
   parts =
     [light.used, light.held_back, light.passed_through].map(part => percent(part, light.total()))
 
   ui.styled_text(name + bar + [run(shares(parts))], wraps: false)
-  ui.label("  {wording.layout(app.book.value, stack, results.circuit)}", style: muted)
-  ui.label("  {wording.deliveries(results.circuit)}")
+  for row in @layout { ui.label(row, style: muted) }
+  for row in @deliveries { ui.label(row) }
   ui.label("")
+}
+
+// As many whole entries as fit, around the selected one.
+fn entries_in_view(app: App, columns: Size, rows: Int) -> List<Entry> {
+  selected = app.cursor.stack
+  var entries: List<Entry> = [Entry.new(app, selected, columns)]
+  for distance in 1..rows {
+    for at in [selected - distance, selected + distance] {
+      is_next = 0 <= at < app.book.stacks.size and entries.any(entry => (entry.at - at).abs() == 1)
+      if not is_next { continue }
+      next = Entry.new(app, at, columns)
+      if entries.sum(entry => entry.rows()) + next.rows() <= rows { entries.push(next) }
+    }
+  }
+
+  entries.sorted_by(entry => entry.at)
 }
 
 pub fn show(app: App, columns: Size, rows: Size) {
@@ -37,8 +78,7 @@ pub fn show(app: App, columns: Size, rows: Size) {
     style: strong,
   )
 
-  (first, end) = paint.window(app.book.stacks.size, app.cursor.stack, (rows - 1) / rows_per_stack)
-  for at in first..end { stack_rows(app, at, bar_width) }
+  for entry in entries_in_view(app, columns, rows - 1) { entry.show(app, bar_width) }
 }
 
 pub fn keys(edit app: App) {

@@ -44,3 +44,10 @@ test "all of the selected stack's layers and currents are shown, wherever it's l
     page.press(up)
   }
 }
+
+test "a very tall stack still shows its currents, and hides no stack that fits" {
+  var page = after("]]{"a\r".repeat(70)}\t\t")
+  expect page.shows("Delivers 0.000 mA/cm² from A-BU")
+  page.press(up)
+  expect page.shows("Series tandem") and page.shows("▸Separate tandem")
+}
