@@ -61,6 +61,14 @@ test "work outlasts a hangup, a kill and a power cut" with scenarios {
   })
 }
 
+test "a change just before Ctrl-Z is saved while the program is suspended" with scenarios {
+  scenarios.run(main.main, autostart: false, () => {
+    start("lab.json").type_text("t321\r\x1a")
+    scenarios.wait(1s)
+    expect top_thickness(read_file("lab.json")) == 321
+  })
+}
+
 test "a kill or a power cut in the middle of a save leaves the old workbook or the new one"
     with scenarios {
   scenarios.run(main.main, autostart: false, () => {
