@@ -69,6 +69,15 @@ test "a change just before Ctrl-Z is saved while the program is suspended" with 
   })
 }
 
+test "a change is saved in time, whatever dialog and control key follow it" with scenarios {
+  (opening, control) = (each("", "t", "m", "f"), Char(u8(each(0..32))))
+  scenarios.run(main.main, autostart: false, () => {
+    start("lab.json").type_text("t321\r{opening}{control}")
+    scenarios.wait(600ms)
+    expect top_thickness(read_file("lab.json")) == 321
+  })
+}
+
 test "a kill or a power cut in the middle of a save leaves the old workbook or the new one"
     with scenarios {
   scenarios.run(main.main, autostart: false, () => {
