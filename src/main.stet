@@ -55,6 +55,12 @@ fn run_on_screen(edit state: State) -> ui.Ending {
       view.show(edit draft.app)
       if ui.is_pressed(:char('s')) { draft.save_comparison() }
       if ui.every("save", save_interval) { draft.autosave() }
+
+      // Ctrl-Z goes on to suspend the program, and that timer with it.
+      ui.intercept_keys(event => {
+        if event is :key(:char('z'), :ctrl) { draft.autosave() }
+        false
+      })
     })
   })
 
