@@ -76,7 +76,11 @@ pub fn App.offer_materials(edit self, purpose: MaterialUse) {
 const new_layer_thickness = 500
 
 pub fn App.pick(edit self, picker: Picker) {
-  claim (old self).is_alike_above(self, old @cursor.layer)
+  // A new layer goes below the selected one, so that's above it too.
+  claim (old self).is_alike_above(
+    self,
+    old @cursor.layer + if picker.purpose == :new_layer { 1 } else { 0 },
+  )
 
   @dialog = none
   match picker.purpose {
