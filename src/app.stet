@@ -100,6 +100,8 @@ spec fn App.is_alike_above(self, after: App, depth: Int) -> Bool {
 
 // `apply` is given the selected stack, and the position of the selected layer.
 fn App.change_stack(edit self, apply: fn(edit Stack, Size)) {
+  claim @book.stacks.without(old @cursor.stack) == (old @book.stacks).without(old @cursor.stack)
+
   cursor = @cursor
   var draft = copy @stack()
   apply(edit draft, cursor.layer)

@@ -51,3 +51,14 @@ test "a very tall stack still shows its currents, and hides no stack that fits" 
   page.press(up)
   expect page.shows("Series tandem") and page.shows("▸Separate tandem")
 }
+
+test "a copy, a new name and a deletion are of the selected stack" {
+  at = each(0..3)
+  (select, before) = ("\t\t{down.repeat(at)}", after("").app.book.stacks)
+  var named = copy before[at]
+  named.name = "X"
+  (above, below) = (before[..at], before[at + 1..])
+  expect after("{select}nX\r").app.book.stacks == above + [before[at], named] + below
+  expect after("{select}rX\r").app.book.stacks == above + [named] + below
+  expect after("{select}d").app.book.stacks == above + below
+}

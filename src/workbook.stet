@@ -100,6 +100,9 @@ pub fn Workbook.set_stack(edit self, at: Size, take changed: Stack) {
   require changed.layers.all(layer => layer.material < @materials.size)
   require changed.name == @stacks[at].name
 
+  claim @bands == old @bands and @materials == old @materials
+  claim @stacks == (old @stacks).with_item_at(at, changed)
+
   @stacks[at] = changed
 }
 
@@ -112,8 +115,21 @@ pub table Refusal  | message: Str {
   material_in_use  | "A layer is made of that material, so it has to stay."
 }
 
+spec fn is_renamed(before: Stack, after: Stack, name: Str) -> Bool {
+  after.name == name and after.layers == before.layers and after.joints == before.joints
+}
+
 // The copy goes just after the original.
 pub fn Workbook.copy_stack(edit self, at: Size, name: Str) {
+  claim succeeds
+    == (is_name(name) and (old @stacks).all(other => names.key(other.name) != names.key(name)))
+  claim @bands == old @bands and @materials == old @materials
+  claim if succeeds {
+    @stacks.without(at + 1) == old @stacks and is_renamed((old @stacks)[at], @stacks[at + 1], name)
+  } else {
+    self == old self
+  }
+
   if not is_name(name) { fail Refusal.blank_name }
   if @stacks.any(other => is_same_name(other.name, name)) { fail Refusal.name_taken }
   var twin = copy @stacks[at]
@@ -122,6 +138,19 @@ pub fn Workbook.copy_stack(edit self, at: Size, name: Str) {
 }
 
 pub fn Workbook.rename_stack(edit self, at: Size, name: Str) {
+  claim succeeds
+    == (is_name(name) and every index, other in old @stacks {
+      index == at or names.key(other.name) != names.key(name)
+    })
+
+  claim @bands == old @bands and @materials == old @materials
+  claim if succeeds {
+    @stacks == (old @stacks).with_item_at(at, @stacks[at])
+      and is_renamed((old @stacks)[at], @stacks[at], name)
+  } else {
+    self == old self
+  }
+
   if not is_name(name) { fail Refusal.blank_name }
   if @stacks.find_where(other => is_same_name(other.name, name)) is some(holder) and holder != at {
     fail Refusal.name_taken
@@ -131,6 +160,10 @@ pub fn Workbook.rename_stack(edit self, at: Size, name: Str) {
 }
 
 pub fn Workbook.remove_stack(edit self, at: Size) {
+  claim fails == (old @stacks.size == 1)
+  claim @bands == old @bands and @materials == old @materials
+  claim if succeeds { @stacks == (old @stacks).without(at) } else { self == old self }
+
   if @stacks.size == 1 { fail Refusal.last_stack }
   @stacks.remove(at)
 }
