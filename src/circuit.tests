@@ -35,10 +35,20 @@ test "it agrees with asking of each pair of layers what lies between them" (
   })
 
   circuit = Circuit.new(absorbed, joints)
+  var used = 0, held_back = 0
   for a in layers {
     wired = layers.filter(b => not joints[min(a, b)..max(a, b)].has(:separate))
     cell = circuit.cell_of(a)
     expect circuit.cells[cell].current == could_give[a]
-    expect wired.map(b => could_give[b]).min() == circuit.group_of(cell).current
+    delivered = wired.map(b => could_give[b]).min() else panic("it's wired to itself")
+    expect delivered == circuit.group_of(cell).current
+
+    // Each cell is counted at its last layer.
+    if joints.get(a) != :same_cell {
+      used += delivered
+      held_back += could_give[a] - delivered
+    }
   }
+
+  expect circuit.light_used() == used and circuit.light_held_back() == held_back
 }

@@ -1,4 +1,4 @@
-import ./driver { after, down, right }
+import ./driver { after, down, left, right, up }
 
 test "a thickness can be typed" {
   expect after("t1.5 um\r").shows("▸A Perovskite 1.5 µm")
@@ -52,7 +52,8 @@ test "when no thickness matches, the screen gives the right reason" {
 
 // A suggestion is only good for the layer and the stack that it was worked out for.
 test "no key changes the selection or the stack under an open suggestion" {
-  key = each(down, "]", "j", "w", "d", "+", "u", "\t")
+  printable = List.filled_by(95, at => "{Char(' ' + u8(at))}")
+  key = each(printable + [up, down, left, right, "\t", "\x1b[Z", "\x1b[1;2A", "\x1b[1;2B"])
   page = after("+f{key}\r")
   expect page.app.book == after("f\r").app.book and page.app.cursor == after("").app.cursor
 }

@@ -1,4 +1,6 @@
 import system { FakeDisk }
+import ./helpers { DrawnLayers, stack_of }
+import ./optics { Absorption, Light }
 import ./workbook { Flaw }
 
 with Fs, Disk, FileInfo, FileControl = FakeDisk.new()
@@ -73,6 +75,21 @@ test "a copy replaces just what it last read or wrote, whatever two of them do" 
       writer.was_refused = true
     }
   }
+}
+
+test "any name and any numbers read back as they were saved" (
+  name: Text,
+  light: Light,
+  absorption: Absorption,
+  drawn: DrawnLayers,
+) {
+  var book = Workbook.new(sample.book().bands, sample.book().materials, [stack_of(drawn)])
+  book.rename_material(0, "{name}!")
+  book.set_light(1, light)
+  book.set_absorption(2, 3, absorption)
+  var storage = open("lab.json").0
+  storage.save(Frozen.of(book))
+  expect open("lab.json").1.value == book
 }
 
 test "a file that breaks a rule is refused" {
