@@ -37,7 +37,7 @@ To try it, press `n`, type a name and press Enter, which copies the first stack.
 | | `w` | Wire it to the layer below: in series, separately, or as one cell |
 | | `m` `a` `d` | Change its material, add a layer below it, or delete it |
 | | `[` `]` `n` `r` | Go to another stack, or copy or rename this one |
-| Light and materials | Arrows, then a digit or Enter | Type a value. Enter goes on to the next band |
+| Light and materials | Arrows, then a digit or Enter | Type a value. Enter goes on to the next band, or after a wavelength stays with its band |
 | | `a` `d` | Add or delete a band |
 | | `n` `r` `x` | Add, rename or delete a material |
 | Comparison | ↑ ↓, then Enter `n` `r` `d` | Open, copy, rename or delete a stack |
@@ -55,6 +55,7 @@ For any workbook and any stack, in every calculation or edit that finishes:
 - A cell is found to hold back its group just when no other there is weaker, and one is stronger.
 - A match is refused just when the cell is wired by itself, keeps up even at 1 nm, or is the weakest even at 10 mm, and for that reason. A suggestion's currents are the ones that the stack has at those thicknesses.
 - Adding, deleting or moving a band leaves the other bands' numbers alone, and a band keeps its own at a new wavelength. Setting one value changes no other. Adding, renaming or deleting a material leaves every layer made of what it was, and the other materials as they were.
+- Editing a stack's layers, or copying, renaming or deleting a stack, leaves the other stacks as they were. A copy has its original's layers and wiring.
 - Bands are in order of wavelength, with none repeated. Every material and stack has a name, and no two materials or two stacks share one. A file is refused for its wavelengths or names just when they break this.
 - The program only ever replaces a file whole, and only as it saves the workbook or the comparison.
 
@@ -65,10 +66,10 @@ The prover can't see into `exp`. So these are proved *given that a thicker layer
 That taking a suggestion never lowers the group's current follows from the first. It's also checked on every call, so it holds whatever `exp` does. That no key changes the stack or the selection while a suggestion is on offer is only tested.
 
 These are only tested too:
-- That the share a layer transmits is the exponential above, rounded to the nearest unit.
+- That the share a layer transmits is the exponential above, to a millionth of a unit of light. Rounding that light to the nearest unit is proved.
 - The totals of light used and held back.
 - Which names count as blank, or as the same.
 - That each key makes the edit that it should, that a typed value goes to the selected entry, undo, and that the screen and the CSV show what was calculated.
-- That the saved workbook reads back the same, and survives a failing disk, a kill or a power cut during a save, and a second copy of the program.
+- That the saved workbook reads back the same, and survives a failing disk, a kill or a power cut during a save, and a second copy of the program. That a comparison isn't saved under its name.
 
 Ranges are checked as a number is typed or a file is read. Indexes and overflow are checked at run time where they aren't proved.
