@@ -5,7 +5,9 @@ test "q quits" {
 }
 
 test "a screen of any size can be drawn" (columns: u8, rows: u8) {
-  _ = after("]]", size: (Int(columns), Int(rows) / 4))
+  for keys in ["]]", "\t", "\t\t", "t", "m", "f"] {
+    _ = after(keys, size: (Int(columns), Int(rows) / 4))
+  }
 }
 
 test "undo goes back to where each change was made, and redo makes it again" {
