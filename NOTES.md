@@ -1,12 +1,7 @@
 # Notes
 
 ## Open questions
-- The spec speaks of current and never of voltage, so no power or efficiency is worked out. Stacks are compared by their currents and by where the light ends up, and none is called the best. Should materials have a voltage?
-- The spec doesn't say which layers may be grouped. Here a cell is a run of neighboring layers, and a series group is a run of neighboring cells. Every layer is in a cell.
-- A file that was edited by hand and breaks rule 7 used to open, and is now refused. Should the program sort its bands and make up names instead?
-- Work that can't be saved is only printed at the end, so it's lost if the terminal is closed. Should it go to a second file beside the workbook?
-- A name that's made of invisible characters, such as a zero-width space, isn't blank, and two names that differ only by one aren't the same. Should they be? A saved file with such names would then be refused.
-- Undo keeps a whole workbook for each change. That's small for tens of bands, but 0.7 MB for 2,000 bands and 40 materials. Are tables that large expected?
+None.
 
 ## Rules that must always hold
 1. No light appears or vanishes: in every band, what is absorbed and what is transmitted add up to exactly what came in, in whole units.
@@ -18,15 +13,17 @@
 7. Bands are in order of wavelength, and no two share one. Every material and stack has a name, and no two materials or two stacks share one, whatever its case.
 
 ## Other rules that a user would notice
+- There are no voltages, so no power or efficiency is worked out, and no stack is called the best.
+- A cell is a run of neighboring layers, and a series group is a run of neighboring cells. Every layer is in a cell.
 - All the stacks in a workbook share its spectrum and materials, so a comparison is always under one light.
 - A thickness is a whole number of nanometers up to 10 mm. A band has up to a billion units, and a coefficient is up to 10,000,000 per cm, with three decimal places. A number with a comma is refused, since it could be read two ways.
 - A band's wavelength (1 to 99,999 nm) only names, orders and colors it. A new band is dark, and a new material absorbs nothing.
-- A wavelength, a material's name or a stack's name that's already taken is refused, whatever its case.
+- A wavelength, a material's name or a stack's name that's already taken is refused, whatever its case. An invisible character, such as a zero-width space, counts like any other in a name.
 - The last band, the last stack, a stack's last layer and a material that a layer uses can't be deleted.
 - Reordering moves the layers, and leaves the wiring where it is. On the bottom layer, `w` changes the joint above it.
 - A new layer is 500 nm thick, and is a new cell in series, unless it's added in the middle of a cell. Deleting a layer leaves its neighbors with the looser of its two joints.
 - No thickness is suggested for a cell that's wired by itself, that's the weakest even at 10 mm, or that keeps up with the weakest other cell even at 1 nm. The program says which it is.
 - The workbook is saved within half a second of a change, before Ctrl-Z suspends the program, and at the end. Its file isn't created until something changes. Undo lasts for one run.
 - If a change can't be saved, the screen says so and work goes on. That includes when something else has changed the file, even in the same way. If that's still so at the end, the workbook is printed as JSON and the program exits with 1, or by the signal that stopped it.
-- A file that isn't a valid workbook is refused with the reason, and left alone. `s` replaces an earlier comparison, but no other kind of file, and doesn't take the name of a workbook that's yet to be saved.
+- A file that isn't a valid workbook is refused with the reason, and left alone. It's never repaired. `s` replaces an earlier comparison, but no other kind of file, and doesn't take the name of a workbook that's yet to be saved.
 - The comparison page cuts a stack's list of layers short after about six rows. The CSV has them all.
