@@ -1,37 +1,9 @@
 // These tests run the real main on a simulated machine, and look at the files that it leaves.
 import json
-import extra/tui
-import server/scenarios { HostProcess, becomes_true, read_file, start_command, write_file }
+import server/scenarios { read_file, start_command, write_file }
+import ./machine { press, quit, screen, start, top_thickness }
 import ./main
 import ./sample
-import ./workbook { Contents }
-
-fn screen(program: HostProcess) -> Text {
-  var pane = tui.Pane.new(80, 24, 0)
-  _ = pane.push(program.terminal_output().bytes)
-  pane.frame(0).text()
-}
-
-fn press(program: HostProcess, keys: Str, expected: Str) {
-  program.type_text(keys)
-  expect becomes_true(3s, () => screen(program).contains(expected))
-}
-
-fn start(arguments: Str) -> HostProcess {
-  program = start_command(arguments, has_terminal: true)
-  press(program, "", "Light in")
-  program
-}
-
-fn quit(program: HostProcess) -> Int? {
-  program.type_text("q")
-  program.wait_for_exit(5s)
-}
-
-fn top_thickness(saved: Text?) -> Int {
-  book = json.decode_saved<Contents>(saved else panic("nothing was saved")).checked()
-  book.stacks[0].layers[0].thickness
-}
 
 test "work is saved at the end, and the next run carries on from it" with scenarios {
   scenarios.run(main.main, autostart: false, () => {
