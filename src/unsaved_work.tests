@@ -69,3 +69,63 @@ test "work is printed if its rescue fails too, and no rescue file is said to hav
     expect output(program).contains("can't save the workbook, so it's printed above")
   })
 }
+
+// The workbook's file, and then more rescue files than the next test can fill.
+const files: List<Text> = ["lab.json"] + List.filled_by(6, at => "lab.rescue-{at + 1}.json")
+
+type Runner = Int where 0 <= it < 2
+type EarlyFile = Int where 0 <= it < 4
+type Event = change(Runner) | change_both | overwrite(EarlyFile) | delete(EarlyFile) | fill(Bool)
+type Events = List<Event> where it.size <= 8
+
+// One copy types even thicknesses, and the other odd ones. This fails for a half-written file.
+fn author(contents: Text?) -> Int? {
+  if contents is none or contents == "mine" { none } else { top_thickness(contents) % 2 }
+}
+
+test "each copy's work is in a file of its own, whatever happens to the folder" (events: Events)
+    with scenarios {
+  set_time_limit(120s)
+  scenarios.run(main.main, autostart: false, () => {
+    programs = [start("lab.json"), start("lab.json")]
+    var typed = [600, 600], is_full = false
+    for step, event in events {
+      match event {
+        :overwrite(at) => if not is_full { write_file(files[at], "mine") }
+        :delete(at) => scenarios.remove_file(files[at])
+        :fill(to) => is_full = to
+        :change(_) | :change_both => {}
+      }
+
+      set_disk_full(is_full)
+      before = files.map(name => read_file(name))
+      typists = [0, 1].filter(runner => event == :change_both or event == :change(runner))
+      for runner in typists {
+        typed[runner] = 100 + 2 * step + runner
+        programs[runner].type_text("t{typed[runner]}\r")
+      }
+
+      scenarios.wait(700ms)
+      after = files.map(name => read_file(name))
+      for at, was in before {
+        if was is not none and after[at] != was {
+          expect author(was) is not none and author(after[at]) == author(was)
+        }
+      }
+
+      for runner, program in programs {
+        shown = screen(program)
+        rescues = [1, 2, 3, 4, 5, 6].filter(at => author(after[at]) == runner)
+        expect rescues.size <= 1
+        if shown.contains("Not saved") {
+          current = rescues.filter(at => top_thickness(after[at]) == typed[runner])
+          expect is_full or current.size == 1
+          expect files[1..].filter(name => shown.contains(name)) == current.map(at => files[at])
+        } else {
+          expect not shown.contains("rescue") and rescues.all(at => after[at] == before[at])
+          if typists.has(runner) { expect top_thickness(after[0]) == typed[runner] }
+        }
+      }
+    }
+  })
+}
