@@ -23,6 +23,8 @@ A terminal program that follows each band of light down through a stack of solar
 
 Use a terminal of at least 80 by 24. A new workbook starts with sunlight, five materials and three stacks, whose figures are rough ones for teaching. It's saved in the JSON file as you change it.
 
+If a save fails, as when another copy has changed the file, the screen says "Not saved" and your work goes to a *rescue file* in the same folder. For `lab.json` that's `lab.rescue-1.json`, or the least number that's free. It's an ordinary workbook, and is kept up to date for as long as saves fail. The screen names it, and so does the error if you quit. If that file can't be written either, the workbook is printed as JSON at the end.
+
 To try it, press `n`, type a name and press Enter, which copies the first stack. Press `f` and Enter: the perovskite is thinned to 291 nm, and the current rises from 15.618 to 19.601 mA/cm². Press Tab twice to compare the two, and `s` to save the comparison.
 
 | Page | Keys | What they do |
@@ -57,7 +59,7 @@ For any workbook and any stack, in every calculation or edit that finishes:
 - Adding, deleting or moving a band leaves the other bands' numbers alone, and a band keeps its own at a new wavelength. Setting one value changes no other. Adding, renaming or deleting a material leaves every layer made of what it was, and the other materials as they were.
 - Editing a stack's layers, or copying, renaming or deleting a stack, leaves the other stacks as they were. A copy has its original's layers and wiring.
 - Bands are in order of wavelength, with none repeated. Every material and stack has a name, and no two materials or two stacks share one. A file is refused for its wavelengths or names just when they break this.
-- The program only ever replaces a file whole, and only as it saves the workbook or the comparison.
+- The program deletes no file. It only ever writes one whole, and only as it saves the workbook, a rescue file or the comparison.
 
 The prover can't see into `exp`. So these are proved *given that a thicker layer never lets a greater share through*, which is only tested:
 - A suggestion is the least thickness at which the group delivers the most.
@@ -71,5 +73,6 @@ These are only tested too:
 - Which names count as blank, or as the same.
 - That each key makes the edit that it should, that a typed value goes to the selected entry, undo, and that the screen and the CSV show what was calculated.
 - That the saved workbook reads back the same, and survives a failing disk, a kill or a power cut during a save, and a second copy of the program. That a comparison isn't saved under its name.
+- That work that can't be saved reaches a rescue file in time, and that this replaces nothing that the run didn't write.
 
 Ranges are checked as a number is typed or a file is read. Indexes and overflow are checked at run time where they aren't proved.

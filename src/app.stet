@@ -1,4 +1,5 @@
 // The state of the interface, and what the user can do to it. It knows nothing about the screen.
+import system { FileName }
 import unicode
 import ./analysis
 import ./matching { Suggestion }
@@ -28,13 +29,16 @@ pub data Cursor {
 // The cursor is where the change was made, so that undoing it shows what was undone.
 type Version { book: Frozen<Workbook>, cursor: Cursor }
 
+// Why the workbook isn't in its own file, and the name of the rescue file that has it, if one does.
+pub data SaveProblem { reason: Text, rescue_file: FileName? }
+
 pub type App {
   pub readonly book: Frozen<Workbook>,
   pub readonly cursor: Cursor = Cursor {},
   // The answer to the last key, if it needs one.
   pub notice: Text = "",
   pub dialog: Dialog? = none,
-  pub save_problem: Text? = none,
+  pub save_problem: SaveProblem? = none,
   past: List<Version> = [],
   undone: List<Version> = [],
 }

@@ -5,17 +5,20 @@ import cli
 import io
 import json
 import screen_io { ScreenIo }
+import system { Setting }
 import terminal
 import extra/term_ui as ui
-import ./app { App }
+import ./app { App, SaveProblem }
 import ./comparison_file
+import ./rescue { Rescue }
 import ./storage { Storage }
 import ./view
 
-// A file is only ever replaced whole, and only by the two functions that first look at what it
-// holds.
-claim never uses files except [files.read, io.update]
+// Nothing is ever deleted, and a file is only ever written whole. Only the two functions that first
+// look at what a file holds can replace it.
+claim never uses files except [files.read, io.update, io.save_new]
 claim never uses io.update except [Storage.save, comparison_file.save]
+claim never uses io.save_new except [Rescue.save]
 
 // Follows light down through stacks of solar cells.
 data Options {
@@ -29,12 +32,28 @@ Options is cli.Cli { file as "FILE", comparison as "--comparison CSV" }
 const time_to_stop = 5s
 const save_interval = 500ms
 
-type State { app: App, storage: Storage, comparison: Path }
+type State { app: App, storage: Storage, rescue: Rescue, comparison: Path }
 
 // Work goes on after a failure, and the save is tried again.
 fn State.autosave(edit self) {
   @app.save_problem = none
-  @storage.save(@app.book) catch e { @app.save_problem = "{e}" }
+  @storage.save(@app.book) catch e {
+    rescue_file = (@rescue.save(@app.book).name()) catch io.Error(_) { none }
+    @app.save_problem = SaveProblem { reason: "{e}", rescue_file }
+  }
+}
+
+// Says where the work is after the last save has failed, and returns the exit code.
+fn State.hand_over_work(edit self, problem: io.Error) -> u8 {
+  path = @rescue.save(@app.book) catch io.Error(_) {
+    Console.print(json.encode(@app.book.value.contents()))
+    return io.report(1, "solarstack: can't save the workbook, so it's printed above: {problem}")
+  }
+
+  io.report(
+    1,
+    "solarstack: can't save the workbook, so it's in {path.display().trim_prefix("./")}: {problem}",
+  )
 }
 
 fn State.save_comparison(edit self) {
@@ -71,13 +90,19 @@ fn run_on_screen(edit state: State) -> ui.Ending {
 
 fn main() -> u8 {
   options = cli.read<Options>("solarstack") catch e { return cli.report(e) }
-  path: Path = if options.file is some(file) { file.path() } else { "solarstack.json" }
-  (opened, book) = storage.open(path) catch e {
+  book_file: Setting = if options.file is some(file) { file.setting() } else { "solarstack.json" }
+  (opened, book) = storage.open("{book_file}") catch e {
     return io.report(1, "solarstack: can't read the workbook: {e}")
   }
 
   comparison: Path = if options.comparison is some(file) { file.path() } else { "comparison.csv" }
-  var state = State { app: App.new(book.value), storage: opened, comparison }
+  var state = State {
+    app: App.new(book.value),
+    storage: opened,
+    rescue: Rescue.beside(book_file),
+    comparison,
+  }
+
   code: u8 = match run_on_screen(edit state) {
     :quit => 0
     :interrupted => 130  // as a shell reports Ctrl-C
@@ -86,10 +111,6 @@ fn main() -> u8 {
   }
 
   // The user's work is saved however it ended.
-  state.storage.save(state.app.book) catch e {
-    Console.print(json.encode(state.app.book.value.contents()))
-    return io.report(1, "solarstack: can't save the workbook, so it's printed above: {e}")
-  }
-
+  state.storage.save(state.app.book) catch e { return state.hand_over_work(e) }
   code
 }

@@ -67,7 +67,7 @@ test "a kill or a power cut in the middle of a save leaves the old workbook or t
   })
 }
 
-test "of two runs that change one file at once, one saves and the other prints its work"
+test "of two runs that change one file at once, one saves and the other rescues its work"
     with scenarios {
   scenarios.run(main.main, autostart: false, () => {
     (first, second) = (start("lab.json"), start("lab.json"))
@@ -80,7 +80,7 @@ test "of two runs that change one file at once, one saves and the other prints i
     expect screen(loser).contains("Not saved") and not screen(winner).contains("Not saved")
     expect quit(winner) == 0 and quit(loser) == 1
     expect top_thickness(read_file("lab.json")) == kept
-    expect loser.terminal_output().contains("\"thickness\":{lost}}")
+    expect top_thickness(read_file("lab.rescue-1.json")) == lost
   })
 }
 

@@ -7,6 +7,9 @@ import ./workbook { Contents, Workbook }
 
 type Digest = [u8; 32]
 
+// How long to wait for another copy that's writing the same file.
+const turn_wait = 2s
+
 pub type Storage {
   pub readonly path: Path,
   // The workbook that needs no saving. After a save has failed, there's none.
@@ -27,14 +30,34 @@ pub fn open(path: Path) -> (Storage, Frozen<Workbook>) {
   (Storage { path, saved: book, expected: [sha256.sha256(contents)] }, book)
 }
 
+// For a file that's yet to be created.
+pub fn Storage.new(path: Path) -> Storage { Storage { path, saved: none, expected: [] } }
+
+fn encode(book: Workbook) -> List<u8> {
+  (json.pretty(json.encode(book.contents())) + "\n").into_bytes()
+}
+
+// Fails with `exists` if anything has the file's name.
+pub fn Storage.create(edit self, book: Frozen<Workbook>) {
+  contents = encode(book.value)
+  @expected = [sha256.sha256(contents)]
+  io.save_new(@path, contents, wait: turn_wait)
+  @saved = book
+}
+
+// Whether the file is there, isn't a link, and holds what was written to it from here.
+pub fn Storage.is_intact(self) -> Bool {
+  io.stat_no_follow(@path)?.kind == :file and @expected.has(sha256.sha256(io.read(@path)))
+}
+
 // Fails with `changed`, and leaves the file alone, if someone else has written to it.
 pub fn Storage.save(edit self, book: Frozen<Workbook>) {
   if @saved == book { return }
-  contents = (json.pretty(json.encode(book.value.contents())) + "\n").into_bytes()
+  contents = encode(book.value)
   digest = sha256.sha256(contents)
   @saved = none
 
-  io.update(@path, wait: 2s, found => {
+  io.update(@path, wait: turn_wait, found => {
     if found is some(bytes) and not @expected.has(sha256.sha256(bytes)) {
       fail io.error(@path, :changed)
     }

@@ -1,15 +1,9 @@
 import system { FakeDisk }
-import ./helpers { DrawnLayers, stack_of }
+import ./helpers { DrawnLayers, lit_by, stack_of }
 import ./optics { Absorption, Light }
 import ./workbook { Flaw }
 
 with Fs, Disk, FileInfo, FileControl = FakeDisk.new()
-
-fn lit_by(light: u8) -> Frozen<Workbook> {
-  var book = sample.book()
-  book.set_light(0, light)
-  Frozen.of(book)
-}
 
 test "a failing disk leaves a whole workbook, and the next save succeeds" {
   var storage = open("lab.json").0

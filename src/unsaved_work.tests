@@ -70,6 +70,49 @@ test "work is printed if its rescue fails too, and no rescue file is said to hav
   })
 }
 
+test "a rescue file stays as it is while saving works, and is used again if that fails"
+    with scenarios {
+  scenarios.run(main.main, autostart: false, () => {
+    program = overtaken("")
+    set_thickness(program, 222)
+    scenarios.remove_file("solarstack.json")
+    set_thickness(program, 291)
+    expect top_thickness(read_file("solarstack.json")) == 291
+    expect top_thickness(read_file("solarstack.rescue-1.json")) == 222
+
+    write_file("solarstack.json", "mine")
+    set_thickness(program, 292)
+    scenarios.remove_file("solarstack.json")
+    program.type_text("t293\r")
+    expect quit(program) == 0 and top_thickness(read_file("solarstack.rescue-1.json")) == 292
+  })
+}
+
+test "a change is rescued in time, however the run stops just after it" with scenarios {
+  control = each("", "\x03", "\x1a")
+  scenarios.run(main.main, autostart: false, () => {
+    program = overtaken("lab.json")
+    press(program, "t222\r", "222 nm")
+    if control.is_empty() { program.signal(:hup) } else { program.type_text(control) }
+    scenarios.wait(600ms)
+    expect top_thickness(read_file("lab.rescue-1.json")) == 222
+  })
+}
+
+test "the rescue file is named on every page and under every dialog, even in a deep folder"
+    with scenarios {
+  (folder, keys) = ("solar-cells/".repeat(12), each("", "\t", "\t\t", "t", "m", "f"))
+  scenarios.run(main.main, autostart: false, () => {
+    write_file("{folder}notes.txt", "")
+    program = overtaken("{folder}lab")
+    set_thickness(program, 222)
+    program.type_text(keys)
+    scenarios.wait(100ms)
+    expect screen(program).contains("Not saved") and screen(program).contains("lab.rescue-1.json")
+    expect top_thickness(read_file("{folder}lab.rescue-1.json")) == 222
+  })
+}
+
 // The workbook's file, and then more rescue files than the next test can fill.
 const files: List<Text> = ["lab.json"] + List.filled_by(6, at => "lab.rescue-{at + 1}.json")
 

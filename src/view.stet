@@ -1,7 +1,7 @@
 // The frame around the pages, and the keys that work on all of them.
 import extra/term_ui as ui
 import extra/tui { Run, Style }
-import ./app { App, Page }
+import ./app { App, Page, SaveProblem }
 import ./comparison_page
 import ./dialogs
 import ./inputs_page
@@ -25,10 +25,7 @@ pub fn show(edit app: App) {
       :comparison => comparison_page.show(app, columns, rows)
     })
 
-    if app.save_problem is some(problem) {
-      ui.text("Not saved: {problem}", style: Style { color: :red })
-    }
-
+    if app.save_problem is some(problem) { save_warning(problem) }
     ui.text(app.notice, style: Style { color: :yellow })
     key_help(app.cursor.page)
   })
@@ -66,6 +63,14 @@ fn title_bar(app: App) {
     )
     ui.styled_text(tabs, wraps: false)
   })
+}
+
+fn save_warning(problem: SaveProblem) {
+  style = Style { color: :red }
+  ui.text("Not saved: {problem.reason}", style)
+  if problem.rescue_file is some(name) {
+    ui.text("{name}, in the same folder, has your work.", style)
+  }
 }
 
 // Unlike `ui.key_help`, this lists a pair of keys as one entry, to leave more room for the page.
