@@ -1,8 +1,11 @@
 // These tests damage the saved sample, and read what the program says of it.
-import json
+import io
+import json { Json }
+import system { FakeDisk }
 import server/scenarios { read_file, write_file }
 import ./main
 import ./sample
+import ./storage
 
 test "a workbook with a flaw is left alone, and the message says where the flaw is" with scenarios {
   (good, bad, message) = each(
@@ -39,4 +42,98 @@ test "a workbook with a flaw is left alone, and the message says where the flaw 
     expect run.exit_code == 1 and read_file("lab.json") == flawed
     expect run.stderr == "solarstack: can't read the workbook: {message}\n"
   })
+}
+
+// The file's form, with none of its rules.
+data PlainBand { wavelength: Int, light: Int }
+data PlainMaterial { name: Text, absorption: List<F64> }
+data PlainLayer { material: Int, thickness: Int }
+data PlainStack { name: Text, layers: List<PlainLayer>, joints: List<Text> }
+data PlainFile { bands: List<PlainBand>, materials: List<PlainMaterial>, stacks: List<PlainStack> }
+
+PlainFile is Json
+
+type Few = Int where 0 <= it <= 12
+type BandAt = Int where 0 <= it < 9
+type MaterialAt = Int where 0 <= it < 5
+type StackAt = Int where 0 <= it < 3
+
+// An edit by hand, which may or may not break a rule. A name is another's, or else blank.
+type HandEdit =
+  | coefficients(MaterialAt, Few)
+  | layer_material(StackAt, Few, Int)
+  | layers_and_joints(StackAt, Few, Few)
+  | wavelength(BandAt, BandAt)
+  | material_name(MaterialAt, MaterialAt?)
+  | stack_name(StackAt, StackAt?)
+  | no_bands
+  | no_stacks
+
+// Returns what the refusal has to say, or none if the file still has to open.
+fn PlainFile.apply(edit self, change: HandEdit) -> Text? {
+  match change {
+    :coefficients(at, count) => {
+      @materials[at].absorption = List.filled(count, 1.0)
+      if count == 9 { return none }
+      "\"{@materials[at].name}\" has {count.with_noun("coefficient")} for 9 bands"
+    }
+    :layer_material(at, choice, material) => {
+      depth = choice % @stacks[at].layers.size
+      @stacks[at].layers[depth].material = material
+      if 0 <= material < 5 { return none }
+      "layer {depth + 1} from the top of stack \"{@stacks[at].name}\""
+    }
+    :layers_and_joints(at, layers, joints) => {
+      @stacks[at].layers = List.filled(layers, PlainLayer { material: 0, thickness: 1 })
+      @stacks[at].joints = List<Text>.filled(joints, "series")
+      if joints == layers - 1 { return none }
+      "\"{@stacks[at].name}\" has {layers.with_noun("layer")} and {joints.with_noun("joint")},"
+    }
+    :wavelength(at, from) => {
+      moved = @bands[from].wavelength
+      @bands[at].wavelength = moved
+      match from - at {
+        0 => none
+        -1 | 1 => "two bands are at {moved} nm"
+        _ if from < at => " {@bands[at - 1].wavelength} nm comes before {moved} nm"
+        else => " {moved} nm comes before {@bands[at + 1].wavelength} nm"
+      }
+    }
+    :material_name(at, from) => {
+      @materials[at].name = from.map(other => @materials[other].name.upper_ascii()) else " "
+      name_fault("material", at, from, @materials[at].name)
+    }
+    :stack_name(at, from) => {
+      @stacks[at].name = from.map(other => @stacks[other].name.upper_ascii()) else " "
+      name_fault("stack", at, from, @stacks[at].name)
+    }
+    :no_bands => {
+      @bands = []
+      for edit material in @materials { material.absorption = [] }
+      "no bands"
+    }
+    :no_stacks => {
+      @stacks = []
+      "no stacks"
+    }
+  }
+}
+
+fn name_fault(kind: Str, at: Int, from: Int?, name: Str) -> Text? {
+  other = from else return "{kind} {at + 1} has no name"
+  if other == at { none } else { "\"{name}\"" }
+}
+
+test "a file is refused just when an edit breaks a rule, and the message leads to that edit" (
+  change: HandEdit,
+) with Fs, Disk, FileInfo, FileControl = FakeDisk.new() {
+  var file = json.decode<PlainFile>(json.encode(sample.book().contents()))
+  expected = file.apply(change)
+  io.save("lab.json", json.encode(file))
+  _ = storage.open("lab.json") catch e {
+    expect expected is some(words) and "{e}".contains(words)
+    return
+  }
+
+  expect expected is none
 }
