@@ -58,7 +58,8 @@ For any workbook and any stack, in every calculation or edit that finishes:
 - A match is refused just when the cell is wired by itself, keeps up even at 1 nm, or is the weakest even at 10 mm, and for that reason. A suggestion's currents are the ones that the stack has at those thicknesses.
 - Adding, deleting or moving a band leaves the other bands' numbers alone, and a band keeps its own at a new wavelength. Setting one value changes no other. Adding, renaming or deleting a material leaves every layer made of what it was, and the other materials as they were.
 - Editing a stack's layers, or copying, renaming or deleting a stack, leaves the other stacks as they were. A copy has its original's layers and wiring.
-- Bands are in order of wavelength, with none repeated. Every material and stack has a name, and no two materials or two stacks share one. A file is refused for its wavelengths or names just when they break this.
+- Bands are in order of wavelength, with none repeated. Every material and stack has a name, and no two materials or two stacks share one.
+- A file whose JSON and numbers can be read is refused just when it breaks that, has no bands or no stacks, has the wrong count of coefficients or joints, or has a layer of a material that doesn't exist. The fault that's found is really there, with those names, counts and positions.
 - The program deletes no file. It only ever writes one whole, and only as it saves the workbook, a rescue file or the comparison.
 
 The prover can't see into `exp`. So these are proved *given that a thicker layer never lets a greater share through*, which is only tested:
@@ -70,7 +71,7 @@ That taking a suggestion never lowers the group's current follows from the first
 These are only tested too:
 - That the share a layer transmits is the exponential above, to a millionth of a unit of light. Rounding that light to the nearest unit is proved.
 - The totals of light used and held back.
-- Which names count as blank, or as the same.
+- Which names count as blank, or as the same, and how a file's fault is worded.
 - That each key makes the edit that it should, that a typed value goes to the selected entry, undo, and that the screen and the CSV show what was calculated.
 - That the saved workbook reads back the same, and survives a failing disk, a kill or a power cut during a save, and a second copy of the program. That a comparison isn't saved under its name.
 - That work that can't be saved reaches a rescue file in time, and that this replaces nothing that the run didn't write.

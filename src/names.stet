@@ -15,19 +15,26 @@ pub fn is_same_name(a: Str, b: Str) -> Bool {
   name_key(a) == name_key(b)
 }
 
-pub fn are_distinct(names: [Text]) -> Bool {
-  claim result == names.all_distinct(name => key(name))
+// The positions of two names that count as one.
+pub fn find_repeat(names: [Text]) -> (Size, Size)? {
+  claim (result is none) == names.all_distinct(name => key(name))
+  claim if result is some((first, second)) {
+    first < second < names.size and key(names[first]) == key(names[second])
+  }
 
-  var seen = Set<Text>()
+  var seen = Map<Text, Size>()
   for at, name in names {
+    invariant every folded, earlier in seen { earlier < at and key(names[earlier]) == folded }
     invariant every folded: Text {
       seen.has(folded) == any earlier in 0..at { key(names[earlier]) == folded }
     }
 
     invariant names[..at].all_distinct(earlier => key(earlier))
 
-    if not seen.add(name_key(name)) { return false }
+    own_key = name_key(name)
+    if seen.get(own_key) is some(earlier) { return (earlier, at) }
+    seen[own_key] = at
   }
 
-  true
+  none
 }

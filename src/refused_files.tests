@@ -31,6 +31,7 @@ test "a workbook with a flaw is left alone, and the message says where the flaw 
       "the bands are out of order: 700 nm comes before 650 nm",
     ),
     ("GaAs", "silicon", `materials 2 and 4 have the same name, "Silicon" and "silicon"`),
+    ("GaAs", "GaInP", `materials 3 and 4 have the same name, "GaInP" and "GaInP"`),
     ("GaAs", " ", "material 4 has no name"),
     ("Triple junction", "", "stack 3 has no name"),
   )

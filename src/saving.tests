@@ -1,9 +1,7 @@
 // These tests run the real main on a simulated machine, and look at the files that it leaves.
-import json
 import server/scenarios { read_file, start_command, write_file }
 import ./machine { press, quit, screen, start, top_thickness }
 import ./main
-import ./sample
 
 test "work is saved at the end, and the next run carries on from it" with scenarios {
   scenarios.run(main.main, autostart: false, () => {
@@ -104,16 +102,6 @@ test "a file that isn't a workbook is left alone" with scenarios {
     write_file("essay.txt", "On sunlight")
     expect start_command("essay.txt", has_terminal: true).wait_for_exit(1s) == 1
     expect read_file("essay.txt") == "On sunlight"
-  })
-}
-
-test "a workbook with a flaw is left alone, and the flaw is named" with scenarios {
-  scenarios.run(main.main, autostart: false, () => {
-    flawed = json.encode(sample.book().contents()).replace("GaAs", "GaInP")
-    write_file("lab.json", flawed)
-    run = scenarios.run_command("lab.json")
-    expect run.exit_code == 1 and read_file("lab.json") == flawed
-    expect run.stderr == "solarstack: can't read the workbook: two materials have the same name\n"
   })
 }
 

@@ -1,5 +1,4 @@
 // A stack of layers, from the one that faces the light down, and how neighbors are joined.
-import json { Json }
 import ./optics { Thickness }
 
 // `material` is a position in the workbook's list of materials.
@@ -22,7 +21,24 @@ pub type Stack {
 }
   claim @layers.size == @joints.size + 1
 
-pub Stack is Json
+// A stack as a file has it, which may have been edited by hand.
+pub data SavedStack { name: Text, layers: List<SavedLayer>, joints: List<Joint> }
+pub data SavedLayer { material: Int, thickness: Thickness }
+
+pub fn Stack.to_saved(self) -> SavedStack {
+  layers = @layers.map(layer => SavedLayer { material: layer.material, thickness: layer.thickness })
+  SavedStack { name: @name, layers, joints: @joints }
+}
+
+pub fn Stack.from_saved(saved: SavedStack) -> Stack {
+  proved require saved.layers.size == saved.joints.size + 1
+  proved require saved.layers.all(layer => Size.of(layer.material) is not none)
+
+  claim result.to_saved() == saved
+
+  layers = saved.layers.map(layer => Layer { material: layer.material, thickness: layer.thickness })
+  Stack { name: saved.name, layers, joints: saved.joints }
+}
 
 pub fn Stack.new(name: Str, top: Layer, below: [(Joint, Layer)] = []) -> Stack {
   Stack {

@@ -1,7 +1,7 @@
 import system { FakeDisk }
+import ./flaw { Flaw }
 import ./helpers { DrawnLayers, lit_by, stack_of }
 import ./optics { Absorption, Light }
-import ./workbook { Flaw }
 
 with Fs, Disk, FileInfo, FileControl = FakeDisk.new()
 
@@ -86,33 +86,37 @@ test "any name and any numbers read back as they were saved" (
   expect open("lab.json").1.value == book
 }
 
-test "a file that breaks a rule is refused" {
+test "a file with a number out of range or an unknown field is refused" {
   (good, bad) = each(
-    (`"material":4`, `"material":5`),
     (`"thickness":600`, `"thickness":0`),
     (`"light":1400`, `"light":-1`),
     (`"light":1400`, `"light":1400,"glow":1`),
-    (`["separate"]`, `[]`),
-    (`{"wavelength":350,"light":1400},`, ""),
   )
   io.save("lab.json", json.encode(sample.book().contents()).replace(good, bad))
   expect open("lab.json") fails json.Error { .. }
 }
 
-test "a file whose bands or names can't be told apart is refused, with the reason" {
-  (good, bad, flaw) = each(
-    (`"wavelength":450`, `"wavelength":350`, Flaw.band_order),
-    (`"wavelength":450`, `"wavelength":600`, Flaw.band_order),
-    (`"wavelength":1450`, `"wavelength":350`, Flaw.band_order),
-    ("Germanium", "Silicon", Flaw.repeated_material),
-    ("Germanium", "PEROVSKITE", Flaw.repeated_material),
-    ("Germanium", "", Flaw.unnamed_material),
-    ("Triple junction", "series tandem ", Flaw.repeated_stack),
-    ("Triple junction", "", Flaw.unnamed_stack),
-    ("Triple junction", " ", Flaw.unnamed_stack),
+test "a file that breaks a rule is refused, with the reason" {
+  (good, bad, expected) = each(
+    (`"material":4`, `"material":5`, Flaw.unknown_material("Triple junction", 2)),
+    (`["separate"]`, `[]`, Flaw.joint_count("Separate tandem", 2, 0)),
+    (`{"wavelength":350,"light":1400},`, "", Flaw.coefficient_count("Perovskite", 9, 8)),
+    (`"wavelength":450`, `"wavelength":350`, Flaw.band_order(350, 350)),
+    (`"wavelength":450`, `"wavelength":600`, Flaw.band_order(600, 550)),
+    (`"wavelength":1450`, `"wavelength":350`, Flaw.band_order(1050, 350)),
+    ("Germanium", "Silicon", Flaw.repeated_name(:material, 1, 4, "Silicon", "Silicon")),
+    ("Germanium", "PEROVSKITE", Flaw.repeated_name(:material, 0, 4, "Perovskite", "PEROVSKITE")),
+    ("Germanium", "", Flaw.unnamed(:material, 4)),
+    (
+      "Triple junction",
+      "series tandem ",
+      Flaw.repeated_name(:stack, 0, 2, "Series tandem", "series tandem "),
+    ),
+    ("Triple junction", "", Flaw.unnamed(:stack, 2)),
+    ("Triple junction", " ", Flaw.unnamed(:stack, 2)),
   )
   io.save("lab.json", json.encode(sample.book().contents()).replace(good, bad))
-  expect open("lab.json") fails Flaw(found) and found == flaw
+  expect open("lab.json") fails Flaw(found) and found == expected
 }
 
 test "a file that the first version saved is read, and written back the same" {

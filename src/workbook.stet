@@ -1,9 +1,12 @@
 // All that a student enters: one spectrum, the materials, and the stacks that are compared under
 // it.
 import json { Json }
-import ./names { are_distinct, is_name, is_same_name }
+import ./flaw { Flaw, Named }
+import ./names { is_name, is_same_name }
 import ./optics { Absorption, Light }
-import ./stack { Stack }
+import ./stack { SavedStack, Stack }
+
+part contents
 
 // In nanometers. It names, orders and colors a band, and has no part in the model.
 pub type Wavelength = Int where 1 <= it <= 99_999
@@ -40,50 +43,6 @@ spec fn stacks_are_named(stacks: [Stack]) -> Bool {
   stacks.all(each => is_name(each.name)) and stacks.all_distinct(each => names.key(each.name))
 }
 
-// A workbook as its file has it. The file may have been edited by hand, so its wavelengths and
-// names can be any until it's `checked`.
-pub type Contents { bands: List<Band>, materials: List<Material>, stacks: List<Stack> }
-  claim @bands.size > 0 and @stacks.size > 0
-  claim @materials.all(material => material.absorption.size == @bands.size)
-  claim @stacks.all(each => each.layers.all(layer => layer.material < @materials.size))
-
-// Reading one tests its claims.
-pub Contents is Json { is_saved = true }
-
-pub table Flaw      | message: LogLine {
-  band_order        | "its bands have to be in order of wavelength, with none repeated"
-  unnamed_material  | "a material has no name"
-  unnamed_stack     | "a stack has no name"
-  repeated_material | "two materials have the same name"
-  repeated_stack    | "two stacks have the same name"
-}
-
-pub Flaw is Shown {
-  fn text(self) -> LogLine { @message }
-}
-
-pub fn Contents.checked(take self) -> Workbook {
-  // It refuses only what no workbook could hold, so never what the program has saved.
-  claim succeeds
-    == (is_in_order(@bands) and materials_are_named(@materials) and stacks_are_named(@stacks))
-  claim if succeeds { result.contents() == self }
-
-  Contents { bands, materials, stacks } = take self
-  if any at in 1..bands.size { bands[at - 1].wavelength >= bands[at].wavelength } {
-    fail Flaw.band_order
-  }
-
-  if not materials.all(material => is_name(material.name)) { fail Flaw.unnamed_material }
-  if not stacks.all(each => is_name(each.name)) { fail Flaw.unnamed_stack }
-  if not are_distinct(materials.map(material => material.name)) { fail Flaw.repeated_material }
-  if not are_distinct(stacks.map(each => each.name)) { fail Flaw.repeated_stack }
-  Workbook { bands, materials, stacks }
-}
-
-pub fn Workbook.contents(self) -> Contents {
-  Contents { bands: @bands, materials: @materials, stacks: @stacks }
-}
-
 pub fn Workbook.new(
   take bands: List<Band>,
   take materials: List<Material>,
@@ -93,7 +52,8 @@ pub fn Workbook.new(
   require materials.all(material => material.absorption.size == bands.size)
   require stacks.all(each => each.layers.all(layer => layer.material < materials.size))
 
-  Contents { bands, materials, stacks }.checked() catch flaw { panic("{flaw}") }
+  given = Contents { bands, materials, stacks: stacks.map(each => each.to_saved()) }
+  given.checked() catch e { panic("{e}") }
 }
 
 pub fn Workbook.set_stack(edit self, at: Size, take changed: Stack) {
