@@ -10,8 +10,8 @@ from support import Program, write_workbook
 CHANGES = 2000
 
 
-def check(stacks, layers, keys):
-    book = write_workbook("long.json", stacks, layers)
+def check(keys):
+    book = write_workbook("long.json", stacks=1, layers=2)
     program = Program("long.json")
     program.press(keys + "u" * CHANGES)
     program.quit()
@@ -25,4 +25,13 @@ def check(stacks, layers, keys):
 
 
 signal.alarm(300)
-check(stacks=1, layers=2, keys="+-" * (CHANGES // 2))
+check("+-" * (CHANGES // 2))
+
+# Every other kind of change to a stack, often enough that any one which copied the table would go
+# over. These are eleven changes, and the last deletes the copy on the comparison page.
+DOWN, UP = "\x1b[B", "\x1b[A"
+every_kind = f"t900\rf\rj{UP}a\rm{DOWN}\rwwd{UP}" + "rName {0}\rnCopy\r\t\td\r"
+check("".join(every_kind.format(at) for at in range(CHANGES // 11)))
+
+# Nor may a change cost a copy of the stacks that it leaves alone.
+check("".join(f"n{at}\r" for at in range(CHANGES)))
