@@ -13,6 +13,7 @@ None.
 7. Bands are in order of wavelength, and no two share one. Every material and stack has a name, and no two materials or two stacks share one, whatever its case.
 8. While the workbook's folder can be written to, a change is in the workbook's file or a rescue file as promptly as an ordinary save would have it there.
 9. A rescue file is never half written, and never replaces anything that this run didn't write. No file is ever deleted.
+10. Undo and redo give back exactly the workbook that I had.
 
 ## Other rules that a user would notice
 - There are no voltages, so no power or efficiency is worked out, and no stack is called the best.
@@ -25,7 +26,8 @@ None.
 - Reordering moves the layers, and leaves the wiring where it is. On the bottom layer, `w` changes the joint above it.
 - A new layer is 500 nm thick, and is a new cell in series, unless it's added in the middle of a cell. Deleting a layer leaves its neighbors with the looser of its two joints.
 - No thickness is suggested for a cell that's wired by itself, that's the weakest even at 10 mm, or that keeps up with the weakest other cell even at 1 nm. The program says which it is.
-- The workbook is saved within half a second of a change, before Ctrl-Z suspends the program, and at the end. Its file isn't created until something changes. Undo lasts for one run.
+- The workbook is saved within half a second of a change, before Ctrl-Z suspends the program, and at the end. Its file isn't created until something changes.
+- Undo reaches back to the start of the run. With 2,000 bands and forty materials, 2,000 changes to stacks stay under 100 MB. A change to the bands or the materials can cost a copy of that table, which is 0.7 MB.
 - If a change can't be saved, the screen says so and work goes on. That includes when something else has changed the file, even in the same way. If that's still so at the end, the program exits with 1, or by the signal that stopped it.
 - Only `.json` is dropped from a name for its rescue file, so `lab.v2` has `lab.v2.rescue-1.json`. If the workbook's name is a link, the rescue file is beside the link.
 - A run gives up its rescue file for the least free number if something else changes or deletes it, even with no new change to save, or if it may no longer write to it. If saves work for a while and then fail again, it goes back to the same rescue file.

@@ -56,7 +56,7 @@ test "a copy, a new name and a deletion are of the selected stack" {
   at = each(0..3)
   (select, before) = ("\t\t{down.repeat(at)}", after("").app.book.stacks)
   var named = copy before[at]
-  named.name = "X"
+  named.edit_value(stack => stack.name = "X")
   (above, below) = (before[..at], before[at + 1..])
   expect after("{select}nX\r").app.book.stacks == above + [before[at], named] + below
   expect after("{select}rX\r").app.book.stacks == above + [named] + below

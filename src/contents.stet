@@ -8,7 +8,11 @@ pub type Contents { bands: List<Band>, materials: List<Material>, stacks: List<S
 pub Contents is Json { is_saved = true }
 
 pub fn Workbook.contents(self) -> Contents {
-  Contents { bands: @bands, materials: @materials, stacks: @stacks.map(each => each.to_saved()) }
+  Contents {
+    bands: @bands.value,
+    materials: @materials.value,
+    stacks: @stacks.map(each => each.to_saved()),
+  }
 }
 
 spec fn Contents.names_of(self, kind: Named) -> [Text] {
@@ -64,7 +68,11 @@ pub fn Contents.checked(take self) -> Workbook {
   for each in @stacks { check_stack(each, @materials.size) }
 
   Contents { bands, materials, stacks } = take self
-  Workbook { bands, materials, stacks: stacks.map(each => Stack.from_saved(each)) }
+  Workbook {
+    bands: Frozen.of(bands),
+    materials: Frozen.of(materials),
+    stacks: stacks.map(each => Frozen.of(Stack.from_saved(each))),
+  }
 }
 
 fn check_order(bands: [Band]) {

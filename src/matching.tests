@@ -22,7 +22,7 @@ test "it says why there's no match" {
   expect suggest(book, book.stacks[0], 1) fails :always_behind
   expect suggest(book, book.stacks[1], 0) fails :not_in_series
 
-  var upside_down = copy book.stacks[0]
+  var upside_down = copy book.stacks[0].value
   upside_down.swap_layers(0, 1)
   expect suggest(book, upside_down, 1) fails :always_behind
 

@@ -16,10 +16,12 @@ pub data Band { wavelength: Wavelength, light: Light }
 // `absorption` has an entry for each band.
 pub data Material { name: Text, absorption: List<Absorption> }
 
+// Undo keeps a workbook for each change. The parts are frozen so that those share whatever the
+// change left alone.
 pub type Workbook {
-  pub readonly bands: List<Band>,
-  pub readonly materials: List<Material>,
-  pub readonly stacks: List<Stack>,
+  pub readonly bands: Frozen<List<Band>>,
+  pub readonly materials: Frozen<List<Material>>,
+  pub readonly stacks: List<Frozen<Stack>>,
 }
   claim @bands.size > 0 and @stacks.size > 0
   claim @materials.all(material => material.absorption.size == @bands.size)
@@ -39,7 +41,7 @@ spec fn materials_are_named(materials: [Material]) -> Bool {
     and materials.all_distinct(material => names.key(material.name))
 }
 
-spec fn stacks_are_named(stacks: [Stack]) -> Bool {
+spec fn stacks_are_named(stacks: [Frozen<Stack>]) -> Bool {
   stacks.all(each => is_name(each.name)) and stacks.all_distinct(each => names.key(each.name))
 }
 
@@ -61,9 +63,9 @@ pub fn Workbook.set_stack(edit self, at: Size, take changed: Stack) {
   require changed.name == @stacks[at].name
 
   claim @bands == old @bands and @materials == old @materials
-  claim @stacks == (old @stacks).with_item_at(at, changed)
+  claim @stacks == (old @stacks).with_item_at(at, Frozen.of(changed))
 
-  @stacks[at] = changed
+  @stacks[at] = Frozen.of(changed)
 }
 
 pub table Refusal  | message: Str {
@@ -92,9 +94,9 @@ pub fn Workbook.copy_stack(edit self, at: Size, name: Str) {
 
   if not is_name(name) { fail Refusal.blank_name }
   if @stacks.any(other => is_same_name(other.name, name)) { fail Refusal.name_taken }
-  var twin = copy @stacks[at]
+  var twin = copy @stacks[at].value
   twin.name = name
-  @stacks.insert(at + 1, twin)
+  @stacks.insert(at + 1, Frozen.of(twin))
 }
 
 pub fn Workbook.rename_stack(edit self, at: Size, name: Str) {
@@ -116,7 +118,7 @@ pub fn Workbook.rename_stack(edit self, at: Size, name: Str) {
     fail Refusal.name_taken
   }
 
-  @stacks[at].name = name
+  @stacks[at].edit_value(renamed => renamed.name = name)
 }
 
 pub fn Workbook.remove_stack(edit self, at: Size) {
@@ -132,7 +134,7 @@ pub fn Workbook.set_light(edit self, band: Size, light: Light) {
   claim @materials == old @materials and @stacks == old @stacks
   claim @bands == (old @bands).with_item_at(band, Band { ..(old @bands)[band], light })
 
-  @bands[band].light = light
+  @bands.edit_value(bands => bands[band].light = light)
 }
 
 pub fn Workbook.set_absorption(edit self, material: Size, band: Size, absorption: Absorption) {
@@ -147,7 +149,7 @@ pub fn Workbook.set_absorption(edit self, material: Size, band: Size, absorption
         }
   }
 
-  @materials[material].absorption[band] = absorption
+  @materials.edit_value(materials => materials[material].absorption[band] = absorption)
 }
 
 // `larger` is `smaller` with one more band, at this position, and is otherwise the same.
@@ -174,8 +176,10 @@ pub fn Workbook.add_band(edit self, wavelength: Wavelength) -> Size {
 
   if @bands.any(band => band.wavelength == wavelength) { fail Refusal.wavelength_taken }
   at = @bands.find_where(band => band.wavelength > wavelength) else @bands.size
-  @bands.insert(at, Band { wavelength, light: 0 })
-  for edit material in @materials { material.absorption.insert(at, 0) }
+  @bands.edit_value(bands => bands.insert(at, Band { wavelength, light: 0 }))
+  @materials.edit_value(
+    materials => for edit material in materials { material.absorption.insert(at, 0) }
+  )
   at
 }
 
@@ -184,8 +188,10 @@ pub fn Workbook.remove_band(edit self, at: Size) {
   claim if succeeds { differs_by_band(old self, self, at) } else { self == old self }
 
   if @bands.size == 1 { fail Refusal.last_band }
-  @bands.remove(at)
-  for edit material in @materials { material.absorption.remove(at) }
+  _ = @bands.edit_value(bands => bands.remove(at))
+  @materials.edit_value(
+    materials => for edit material in materials { material.absorption.remove(at) }
+  )
 }
 
 // The band at `from` is now at `to`, with its light and its coefficients. All else is the same.
@@ -215,8 +221,12 @@ pub fn Workbook.set_wavelength(edit self, band: Size, wavelength: Wavelength) ->
   if @bands[band].wavelength == wavelength { return band }
   to = @add_band(wavelength)
   from = if to <= band { band + 1 } else { band }
-  @bands[to].light = @bands[from].light
-  for edit material in @materials { material.absorption[to] = material.absorption[from] }
+  @bands.edit_value(bands => bands[to].light = bands[from].light)
+  @materials.edit_value(
+    materials => for edit material in materials {
+      material.absorption[to] = material.absorption[from]
+    }
+  )
   @remove_band(from)
   if from < to { to - 1 } else { to }
 }
@@ -237,7 +247,8 @@ pub fn Workbook.add_material(edit self, name: Str) {
 
   if not is_name(name) { fail Refusal.blank_name }
   if @materials.any(other => is_same_name(other.name, name)) { fail Refusal.name_taken }
-  @materials.push(Material { name, absorption: List<Absorption>.filled(@bands.size, 0) })
+  clear = Material { name, absorption: List<Absorption>.filled(@bands.size, 0) }
+  @materials.edit_value(materials => materials.push(clear))
 }
 
 pub fn Workbook.rename_material(edit self, at: Size, name: Str) {
@@ -259,7 +270,7 @@ pub fn Workbook.rename_material(edit self, at: Size, name: Str) {
     fail Refusal.name_taken
   }
 
-  @materials[at].name = name
+  @materials.edit_value(materials => materials[at].name = name)
 }
 
 pub fn Workbook.remove_material(edit self, at: Size) {
@@ -287,6 +298,6 @@ pub fn Workbook.remove_material(edit self, at: Size) {
     fail Refusal.material_in_use
   }
 
-  @materials.remove(at)
-  @stacks = @stacks.map(each => each.renumbered_without(at))
+  _ = @materials.edit_value(materials => materials.remove(at))
+  @stacks = @stacks.map(each => Frozen.of(each.renumbered_without(at)))
 }
