@@ -1,5 +1,6 @@
 // These tests run the real main on a simulated machine, and look at the files that it leaves.
-import server/scenarios { read_file, start_command, write_file }
+import file_details
+import server/scenarios { main_host, read_file, start_command, write_file }
 import ./machine { press, quit, screen, start, top_thickness }
 import ./main
 
@@ -151,5 +152,23 @@ test "a comparison doesn't take the name of a workbook that's yet to be saved" w
     program = start(arguments)
     program.type_text("s+")
     expect quit(program) == 0 and top_thickness(read_file(file)) == 610
+  })
+}
+
+fn link(at: Path, target: Path) {
+  main_host().edit_disk(disk => with Fs, Disk, FileInfo, FileControl = edit disk {
+    file_details.make_symlink(target, at) catch e { panic("{e}") }
+  })
+}
+
+test "a comparison doesn't take a new workbook's file through a link" with scenarios {
+  is_reversed = each(false, true)
+  scenarios.run(main.main, autostart: false, () => {
+    if is_reversed { link("lab.json", "lab.csv") } else { link("lab.csv", "lab.json") }
+    program = start("lab.json --comparison lab.csv")
+    press(program, "s", "lab.csv is the workbook's file")
+    program.type_text("t300\r")
+    expect quit(program) == 0
+    press(start("lab.json"), "", "300 nm")
   })
 }
