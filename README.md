@@ -73,7 +73,7 @@ These are only tested too:
 - The totals of light used and held back.
 - Which names count as blank, or as the same, and how a file's fault is worded.
 - That each key makes the edit that it should, that a typed value goes to the selected entry, undo and the memory that it takes, and that the screen and the CSV show what was calculated.
-- That the saved workbook reads back the same, and survives a failing disk, a kill or a power cut during a save, and a second copy of the program. That a comparison isn't saved under its name.
+- That the saved workbook reads back the same, and survives a failing disk, a kill or a power cut during a save, and a second copy of the program. That a comparison isn't saved in its place, even through a link.
 - That work that can't be saved reaches a rescue file in time, and that this replaces nothing that the run didn't write.
 
 Ranges are checked as a number is typed or a file is read. Indexes and overflow are checked at run time where they aren't proved.

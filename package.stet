@@ -6,4 +6,5 @@ limits src/main.stet
   // So these lines limit which code uses files, and keep data from choosing a path.
   may edit anything
   only src/storage, src/rescue, src/comparison_file may use files
+  only src/comparison_file may use file_details.resolve_link
   nobody may use other opt-outs

@@ -1,5 +1,6 @@
 // The comparison of a workbook's stacks, as a CSV file with a row for each cell.
 import csv
+import file_details { resolve_link }
 import io
 import ./analysis { analyze }
 import ./units
@@ -62,10 +63,19 @@ pub table Taken | message: Str {
   by_other      | "holds something else, so it wasn't replaced."
 }
 
+// Whether saving to either path would write the same file, even if that doesn't exist yet.
+fn is_workbook_file(path: Path, book_path: Path) -> Bool {
+  // If a save can't follow the workbook's link, a comparison can still be saved elsewhere.
+  book_target = resolve_link(book_path) catch io.Error { reason: :denied | :invalid, .. } {
+    return false
+  }
+
+  io.is_within(resolve_link(path), book_target)
+}
+
 // Replaces an earlier comparison, but no other kind of file.
 pub fn save(path: Path, book: Workbook, book_path: Path) {
-  // Unlike `is_same_file`, this works before the workbook's file has been created.
-  if io.is_within(path, book_path) { fail Taken.by_workbook }
+  if is_workbook_file(path, book_path) { fail Taken.by_workbook }
 
   contents = to_csv(cell_rows(book)).into_bytes()
   io.update(path, wait: 2s, found => {

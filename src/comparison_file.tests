@@ -48,12 +48,13 @@ test "a comparison is refused just when it would land in a new workbook's place"
     return
   }
 
-  io.save(book_path, "workbook") catch e {
-    // The program doesn't start on a circle of links.
-    if e.reason == :denied { return }
-    expect e.reason == :missing
-  }
-
+  io.save(book_path, "workbook") catch io.Error { reason: :missing | :denied, .. } {}
   is_one_file = io.read_text(path) == "workbook"
   expect is_refused == is_one_file and is_saved == not is_one_file
+}
+
+test "a comparison is saved though the workbook is a link into a missing folder" {
+  file_details.make_symlink("nowhere/lab.json", "lab.json")
+  save("lab.csv", sample.book(), "lab.json")
+  expect io.read_text("lab.csv").contains("Series tandem")
 }
