@@ -41,11 +41,10 @@ fn Rescue.create_file(edit self, book: Frozen<Workbook>) -> Path {
     var file = Storage.new("{@stem}.rescue-{number}.json")
     if io.exists(file.path) { continue }
     file.create(book) catch e {
-      // Another copy has just taken the name, or is about to.
-      if e.reason is :exists | :busy { continue }
+      if e.reason == :exists { continue }  // Another copy has just taken the name.
 
       // It may have landed all the same. Look now, since later those bytes could be another copy's.
-      if file.is_intact() { @file = file }
+      if e.reason != :busy and file.is_intact() { @file = file }
       fail e
     }
 
