@@ -1,26 +1,34 @@
 # Notes
 
 ## Open questions
-None.
+- Must the four parts of the power add up as they're *printed*? They do in whole nW/cm², and so in the saved comparison. On screen each is rounded by itself, halves up, as the ticket says, so the four shares can come to 99.9% or 100.1%.
+- With no light, is the saved efficiency `-` or empty? It's taken to be a missing figure, and left empty.
 
 ## Rules that must always hold
 1. No light appears or vanishes: in every band, what is absorbed and what is transmitted add up to exactly what came in, in whole units.
 2. A series group delivers only the current of its weakest cell.
 3. Changing a lower layer never alters what an upper one absorbs.
 4. Taking a suggested thickness never lowers what that layer's series group delivers.
-5. Editing the bands or the materials never turns a layer into another material, or gives one band's numbers to another.
+5. Editing the bands or the materials never turns a layer into another material, or gives one band's numbers or one material's voltage to another.
 6. My saved work is never half written, and is never silently replaced by another copy of the program.
 7. Bands are in order of wavelength, and no two share one. Every material and stack has a name, and no two materials or two stacks share one, whatever its case.
 8. While the workbook's folder can be written to, a change is in the workbook's file or a rescue file as promptly as an ordinary save would have it there.
 9. A rescue file is never half written, and never replaces anything that this run didn't write. No file is ever deleted.
 10. Undo and redo give back exactly the workbook that I had.
+11. Wherever power is shown, what's delivered, held back, lost as heat and passed through add up to exactly what came in, and none is negative. So no stack is over 100% efficient.
+12. Changing a voltage never alters any light absorbed, any current or any suggested thickness.
+13. No stack delivers more power than one that's marked best.
 
 ## Other rules that a user would notice
-- There are no voltages, so no power or efficiency is worked out, and no stack is called the best.
+- A voltage is from 0 to 5 V, with up to three decimal places, and may be typed with its `V`. A new material has none, and nor does one that's saved without a `"voltage"`. An empty answer to `v` clears it, though to any other question it changes nothing.
+- A cell has no voltage if one of its layers' materials has none.
+- A stack with no power figures has all five powers and its efficiency empty in the saved comparison, even the power in. A cell's voltage is still given, if it has one.
+- The offer from `f` gives the power now and matched, or for each the reason that there's none. It matches currents, so the power can fall.
+- On screen, power has three decimal places and every share has one, whether it's of light or of power. Halves round up. The best stacks are chosen by exact power, so two that look equal may not both be marked.
 - A cell is a run of neighboring layers, and a series group is a run of neighboring cells. Every layer is in a cell.
 - All the stacks in a workbook share its spectrum and materials, so a comparison is always under one light.
 - A thickness is a whole number of nanometers up to 10 mm. A band has up to a billion units, and a coefficient is up to 10,000,000 per cm, with three decimal places. A number with a comma is refused, since it could be read two ways.
-- A band's wavelength (1 to 99,999 nm) only names, orders and colors it. A new band is dark, and a new material absorbs nothing.
+- A band's wavelength (1 to 99,999 nm) names, orders and colors it, and sets what its light is worth. It has no part in what's absorbed. A new band is dark, and a new material absorbs nothing.
 - A wavelength, a material's name or a stack's name that's already taken is refused, whatever its case. An invisible character, such as a zero-width space, counts like any other in a name.
 - The last band, the last stack, a stack's last layer and a material that a layer uses can't be deleted.
 - Reordering moves the layers, and leaves the wiring where it is. On the bottom layer, `w` changes the joint above it.
@@ -33,5 +41,5 @@ None.
 - A run gives up its rescue file for the least free number if something else changes or deletes it, even with no new change to save, or if it may no longer write to it. If saves work for a while and then fail again, it goes back to the same rescue file.
 - The screen and the error name a rescue file only if the last attempt left the work in it.
 - A file that isn't a valid workbook is refused with the reason, and left alone. It's never repaired. The reason names one fault, with the names, counts or wavelengths that lead to it, and counts materials, stacks and layers from 1. Bad JSON or a number out of range is given by its JSON path, which counts from 0.
-- `s` replaces an earlier comparison, but no other kind of file, and doesn't take the place of a workbook that's yet to be saved, by its name or through links. Those names are compared as they're spelled, even on a disk that ignores case.
-- The comparison page cuts a stack's list of layers short after about six rows. The CSV has them all.
+- `s` replaces an earlier comparison, with or without the columns for power, but no other kind of file, and doesn't take the place of a workbook that's yet to be saved, by its name or through links. Those names are compared as they're spelled, even on a disk that ignores case.
+- The comparison page cuts a stack's list of layers short after about six rows, or sooner to leave room for its currents. The CSV has them all.
