@@ -2,6 +2,7 @@
 import ./optics { Absorption, Light, PerCm, Thickness }
 import ./workbook { Wavelength }
 
+pub type Tenths = Decimal(1)
 type Thousandths = Decimal(3)
 type Millionths = Decimal(6)
 
@@ -19,8 +20,14 @@ pub fn absorption(per_cm: Absorption) -> Text { per_cm.text().without_trailing_z
 // In mA/cm², with nothing rounded away.
 pub fn current(microamps: Int) -> Text { Thousandths.units(microamps).text() }
 
+// In percent, with halves rounded up. There's no share of nothing.
+pub fn share(part: Int, whole: Int) -> Tenths? {
+  if whole == 0 { return none }
+  Tenths.units(part.mul_div(1000, whole, :half_up) else panic("a part is at most the whole"))
+}
+
 pub fn percent(part: Int, whole: Int) -> Text {
-  if whole == 0 { "-" } else { "{(100.0 * F64(part) / F64(whole)).to_fixed(1)}%" }
+  if share(part, whole) is some(number) { "{number}%" } else { "-" }
 }
 
 // Cells are lettered from the top, as a spreadsheet's columns are.

@@ -12,6 +12,13 @@ expect cell_name(0) == "A"
 
 expect percent(1, 3) == "33.3%" and percent(0, 0) == "-"
 
+test "a share that's just halfway rounds up, however large the whole" {
+  (tenths, scale) = (each(0..1000), each(1, 7_000_000_000_001))
+  (half, whole) = ((2 * tenths + 1) * scale, 2000 * scale)
+  expect percent(half, whole) == "{(tenths + 1) / 10}.{(tenths + 1) % 10}%"
+  expect percent(half - 1, whole) == "{tenths / 10}.{tenths % 10}%"
+}
+
 test "a thickness reads back as it's shown" (nanometers: Thickness) {
   expect read_thickness(thickness(nanometers)) == nanometers
 }
