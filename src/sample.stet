@@ -1,5 +1,5 @@
 // The workbook that a student starts from. The light is close to sunlight at the ground (AM1.5G),
-// and the coefficients are rough figures for teaching.
+// and the coefficients and voltages are rough figures for teaching.
 import ./optics { Thickness }
 import ./stack { Layer, Stack }
 import ./workbook { Band, Material, Workbook }
@@ -20,13 +20,27 @@ const materials: List<Material> = [
   Material {
     name: "Perovskite",
     absorption: [400_000, 200_000, 80_000, 35_000, 15_000, 0, 0, 0, 0],
+    voltage: 1,
   },
-  Material { name: "Silicon", absorption: [1_000_000, 25_000, 6400, 2800, 1300, 540, 160, 16, 0] },
-  Material { name: "GaInP", absorption: [700_000, 170_000, 60_000, 15_000, 0, 0, 0, 0, 0] },
-  Material { name: "GaAs", absorption: [700_000, 250_000, 70_000, 35_000, 17_000, 7000, 0, 0, 0] },
+  Material {
+    name: "Silicon",
+    absorption: [1_000_000, 25_000, 6400, 2800, 1300, 540, 160, 16, 0],
+    voltage: 0.62,
+  },
+  Material {
+    name: "GaInP",
+    absorption: [700_000, 170_000, 60_000, 15_000, 0, 0, 0, 0, 0],
+    voltage: 1.3,
+  },
+  Material {
+    name: "GaAs",
+    absorption: [700_000, 250_000, 70_000, 35_000, 17_000, 7000, 0, 0, 0],
+    voltage: 0.95,
+  },
   Material {
     name: "Germanium",
     absorption: [950_000, 620_000, 500_000, 130_000, 60_000, 40_000, 25_000, 16_000, 5000],
+    voltage: 0.22,
   },
 ]
 

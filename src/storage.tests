@@ -2,6 +2,7 @@ import system { FakeDisk }
 import ./flaw { Flaw }
 import ./helpers { DrawnLayers, lit_by, stack_of }
 import ./optics { Absorption, Light }
+import ./workbook { Voltage }
 
 with Fs, Disk, FileInfo, FileControl = FakeDisk.new()
 
@@ -75,12 +76,14 @@ test "any name and any numbers read back as they were saved" (
   name: Text,
   light: Light,
   absorption: Absorption,
+  voltage: Voltage?,
   drawn: DrawnLayers,
 ) {
   var book = Workbook.new(sample.book().bands, sample.book().materials, [stack_of(drawn)])
   book.rename_material(0, "{name}!")
   book.set_light(1, light)
   book.set_absorption(2, 3, absorption)
+  book.set_voltage(2, voltage)
   var storage = open("lab.json").0
   storage.save(Frozen.of(book))
   expect open("lab.json").1.value == book
@@ -91,6 +94,10 @@ test "a file with a number out of range or an unknown field is refused" {
     (`"thickness":600`, `"thickness":0`),
     (`"light":1400`, `"light":-1`),
     (`"light":1400`, `"light":1400,"glow":1`),
+    (`"voltage":0.620`, `"voltage":6`),
+    (`"voltage":0.620`, `"voltage":5.001`),
+    (`"voltage":0.620`, `"voltage":-0.001`),
+    (`"voltage":0.620`, `"voltage":0.6205`),
   )
   io.save("lab.json", json.encode(sample.book().contents()).replace(good, bad))
   expect open("lab.json") fails json.Error { .. }
@@ -125,4 +132,14 @@ test "a file that the first version saved is read, and written back the same" {
     + `"stacks":[{"name":"Dye","layers":[{"material":0,"thickness":9}],"joints":[]}]}`
   io.save("lab.json", saved)
   expect json.encode(open("lab.json").1.value.contents()) == saved
+}
+
+test "a voltage is read in volts, and a material that's saved without one has none" {
+  saved = json.encode(sample.book().contents())
+    .replace(`,"voltage":1.000`, "")
+    .replace(`"voltage":0.620`, `"voltage":5`)
+    .replace(`"voltage":1.300`, `"voltage":0`)
+  io.save("lab.json", saved)
+  expect open("lab.json").1.materials.map(material => material.voltage?.units)
+    == [none, 5000, 0, 950, 220]
 }

@@ -8,13 +8,17 @@ import ./stack { SavedStack, Stack }
 
 part contents
 
-// In nanometers. It names, orders and colors a band, and has no part in the model.
+// In nanometers. It sets what a band's light is worth, and has no part in what's absorbed.
 pub type Wavelength = Int where 1 <= it <= 99_999
 
 pub data Band { wavelength: Wavelength, light: Light }
 
+// A material's working voltage. Its `units` are millivolts.
+pub type Volts = Decimal(3)
+pub type Voltage = Volts where 0 <= it <= 5
+
 // `absorption` has an entry for each band.
-pub data Material { name: Text, absorption: List<Absorption> }
+pub data Material { name: Text, absorption: List<Absorption>, voltage: Voltage? = none }
 
 // Undo keeps a workbook for each change. The parts are frozen so that those share whatever the
 // change left alone.
@@ -141,6 +145,7 @@ pub fn Workbook.set_absorption(edit self, material: Size, band: Size, absorption
   claim @bands == old @bands and @stacks == old @stacks and @materials.size == old @materials.size
   claim every at, before in old @materials {
     @materials[at].name == before.name
+      and @materials[at].voltage == before.voltage
       and @materials[at].absorption
         == if at == material {
           before.absorption.with_item_at(band, absorption)
@@ -152,6 +157,14 @@ pub fn Workbook.set_absorption(edit self, material: Size, band: Size, absorption
   @materials.edit_value(materials => materials[material].absorption[band] = absorption)
 }
 
+pub fn Workbook.set_voltage(edit self, material: Size, voltage: Voltage?) {
+  claim @bands == old @bands and @stacks == old @stacks
+  claim @materials
+    == (old @materials).with_item_at(material, Material { ..(old @materials)[material], voltage })
+
+  @materials.edit_value(materials => materials[material].voltage = voltage)
+}
+
 // `larger` is `smaller` with one more band, at this position, and is otherwise the same.
 spec fn differs_by_band(larger: Workbook, smaller: Workbook, at: Int) -> Bool {
   0 <= at < larger.bands.size
@@ -160,6 +173,7 @@ spec fn differs_by_band(larger: Workbook, smaller: Workbook, at: Int) -> Bool {
     and smaller.materials.size == larger.materials.size
     and every index, material in larger.materials {
       smaller.materials[index].name == material.name
+        and smaller.materials[index].voltage == material.voltage
         and smaller.materials[index].absorption
           == material.absorption[..at] + material.absorption[at + 1..]
     }
@@ -204,6 +218,7 @@ spec fn moves_band(before: Workbook, after: Workbook, from: Int, to: Int) -> Boo
     and after.materials.size == before.materials.size
     and every index, material in before.materials {
       after.materials[index].name == material.name
+        and after.materials[index].voltage == material.voltage
         and after.materials[index].absorption[to] == material.absorption[from]
         and after.materials[index].absorption.without(to) == material.absorption.without(from)
     }
@@ -231,7 +246,7 @@ pub fn Workbook.set_wavelength(edit self, band: Size, wavelength: Wavelength) ->
   if from < to { to - 1 } else { to }
 }
 
-// Adds a material that absorbs nothing, after the others.
+// Adds a material that absorbs nothing and has no voltage, after the others.
 pub fn Workbook.add_material(edit self, name: Str) {
   claim succeeds
     == (is_name(name) and (old @materials).all(other => names.key(other.name) != names.key(name)))
@@ -240,6 +255,7 @@ pub fn Workbook.add_material(edit self, name: Str) {
     @materials.last() is some(added)
       and @materials == old @materials + [added]
       and added.name == name
+      and added.voltage is none
       and added.absorption.all(coefficient => coefficient == 0)
   } else {
     self == old self
