@@ -30,6 +30,7 @@ fn prompt_title(app: App, question: Question) -> Text {
     :new_band => "Wavelength of the new band, in nm"
     :new_material => "Name of the new material"
     :material_name(_) => "Name of this material"
+    :voltage(_) => "Voltage of this material in V, or empty for none"
     :entry => match field_in(app.cursor.column) {
       :wavelength => "Wavelength, in nm"
       :light => "Light at {wavelength} nm, in whole units"

@@ -59,7 +59,7 @@ test "no key changes the selection or the stack under an open suggestion" {
 }
 
 test "any text can be pasted into any prompt, and then drawn" (pasted: Text) {
-  for opening in ["t", "n", "\ta", "\t\r", "\t{right}\r", "\t{right}r"] {
+  for opening in ["t", "n", "\ta", "\t\r", "\t{right}\r", "\t{right}r", "\t{right}v"] {
     var page = after(opening)
     page.session.send_event(:paste(pasted))
     page.press("\r\x1b\t\t\t")

@@ -60,6 +60,16 @@ pub fn App.ask_material_name(edit self) {
   @ask(:material_name(material))
 }
 
+pub fn App.ask_voltage(edit self) {
+  :absorption(material) = field_in(@cursor.column) else return @say(no_material)
+  @ask(:voltage(material))
+}
+
+fn App.set_voltage(edit self, material: Size, typed: Str) {
+  voltage: workbook.Voltage? = if typed.is_empty() { none } else { units.read_voltage(typed) }
+  @change((edit book) => book.set_voltage(material, voltage))
+}
+
 pub fn App.remove_material(edit self) {
   :absorption(material) = field_in(@cursor.column) else return @say(no_material)
   @change((edit book) => book.remove_material(material)) catch refusal { @say(refusal.message) }

@@ -1,5 +1,5 @@
-// The page where the spectrum and the materials are entered: a row for each band, and a column for
-// each material.
+// The page where the spectrum and the materials are entered: a row for the voltages and for each
+// band, and a column for each material.
 import extra/term_ui as ui
 import extra/tui { Run, Style }
 import ./app { App, field_in, first_material_column }
@@ -33,6 +33,14 @@ fn heading(app: App, column: Size) -> Text {
   }
 }
 
+fn voltage_entry(app: App, column: Size) -> Text {
+  match field_in(column) {
+    :wavelength => "Voltage"
+    :light => ""
+    :absorption(material) => units.voltage(app.book.materials[material].voltage)
+  }
+}
+
 fn explanation(app: App) -> Text {
   wavelength = "{app.book.bands[app.cursor.band].wavelength} nm"
   match field_in(app.cursor.column) {
@@ -45,7 +53,7 @@ fn explanation(app: App) -> Text {
 }
 
 pub fn show(app: App, columns: Size, rows: Size) {
-  (first_band, end_band) = paint.window(app.book.bands.size, app.cursor.band, rows - 3)
+  (first_band, end_band) = paint.window(app.book.bands.size, app.cursor.band, rows - 4)
 
   // A name may be cut short, but a number never is.
   var width = column_width
@@ -61,6 +69,7 @@ pub fn show(app: App, columns: Size, rows: Size) {
   shown = Columns { first, end, width }
 
   shown.row(run("  "), column => run(heading(app, column), strong))
+  shown.row(run("  "), column => run(voltage_entry(app, column)))
   for band in first_band..end_band {
     color = paint.band_color(app.book.bands[band].wavelength)
     shown.row(run(swatch, Style { color }), column => {
@@ -84,6 +93,7 @@ pub fn keys(edit app: App) {
     if ui.is_pressed(:char(digit)) { app.ask(:entry, typed: "{digit}") }
   }
 
+  if ui.is_pressed(:char('v')) { app.ask_voltage() }
   if ui.is_pressed(:char('a')) { app.ask(:new_band) }
   if ui.is_pressed(:char('d')) { app.remove_band() }
   if ui.is_pressed(:char('n')) { app.ask(:new_material) }
@@ -94,6 +104,7 @@ pub fn keys(edit app: App) {
 pub const help: List<(Text, Text)> = [
   ("↑↓←→", "move"),
   ("0-9 Enter", "type a value"),
+  ("v", "voltage"),
   ("a d", "add/delete band"),
   ("n r x", "new/rename/delete material"),
 ]

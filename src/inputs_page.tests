@@ -33,6 +33,11 @@ test "what can't be done is refused with its reason" {
     ("a0\r", "from 1 to 99,999"),
     ("x", "a material's column"),
     ("r", "a material's column"),
+    ("v", "a material's column"),
+    ("{right}v5.001\r", "voltage from 0 to 5"),
+    ("{right}v0.6205\r", "voltage from 0 to 5"),
+    ("{right}v-1\r", "voltage from 0 to 5"),
+    ("{right}v0,6\r", "voltage from 0 to 5"),
     ("{right}x", "has to stay"),
   )
   page = after("\t{keys}")
@@ -44,4 +49,24 @@ expect after("\t{"d".repeat(9)}").shows("needs at least one band")
 test "deleting a material that's unused leaves every layer as it was" {
   page = after("]]d\t{right.repeat(3)}x{back_to_stack}")
   expect page.app.book.materials.size == 4 and page.screen == after("]]d").screen
+}
+
+test "a voltage is typed, cleared and undone" {
+  var page = after("\t")
+  expect page.shows("Voltage 1 V 0.62 V 1.3 V 0.95 V 0.22 V")
+  page.press("{right}{right}v1.45\r")
+  expect page.shows("Voltage 1 V 1.45 V 1.3 V")
+  page.press("v\x1b")
+  expect page.shows("Voltage 1 V 1.45 V 1.3 V")
+  page.press(each("v\r", "v \r"))
+  expect page.shows("Voltage 1 V none 1.3 V")
+  page.press("uu")
+  expect page.app.book == after("").app.book
+}
+
+test "the voltages and the last band stay in view in a long table" {
+  page = after("\t{List.filled_by(30, at => "a{2000 + at}\r").join("")}")
+  expect page.shows("Voltage 1 V 0.62 V")
+    and page.shows("2029 0 0")
+    and page.shows("The light at 2029 nm")
 }

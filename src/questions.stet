@@ -10,6 +10,7 @@ pub type Question =
   | new_band
   | new_material
   | material_name(Size)
+  | voltage(material: Size)
 
 // `problem` says why the last answer was refused.
 pub data Prompt { question: Question, typed: Text = "", problem: Text = "" }
@@ -30,11 +31,13 @@ pub fn App.present_answer(self, question: Question) -> Text {
     :stack_name => @stack().name
     :entry => @entry(@cursor.band, @cursor.column)
     :material_name(material) => @book.materials[material].name
+    :voltage(material) => units.voltage(@book.materials[material].voltage)
     :new_stack | :new_band | :new_material => ""
   }
 }
 
-// A blank answer changes nothing, and one that's refused stays to be corrected.
+// A blank answer clears a voltage, and otherwise changes nothing. One that's refused stays to be
+// corrected.
 pub fn App.answer(edit self, prompt: Prompt) {
   claim if prompt.question == :thickness {
     @book == old @book or (old self).is_alike_above(self, old @cursor.layer)
@@ -42,7 +45,7 @@ pub fn App.answer(edit self, prompt: Prompt) {
 
   @dialog = none
   typed = unicode.trim(prompt.typed)
-  if typed.is_empty() { return }
+  if typed.is_empty() and prompt.question is not :voltage(_) { return }
   @apply_answer(prompt.question, typed) catch e {
     problem = match e {
       units.Unreadable(number) => number.message
@@ -66,6 +69,7 @@ fn App.apply_answer(edit self, question: Question, typed: Str) {
     :new_band => @add_band(typed)
     :new_material => @add_material(typed)
     :material_name(material) => @change((edit book) => book.rename_material(material, typed))
+    :voltage(material) => @set_voltage(material, typed)
   }
 }
 

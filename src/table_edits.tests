@@ -1,7 +1,7 @@
 // Types generated edits into the table of inputs, and makes the same edits to a plain table.
 import ./driver { after }
 import ./units
-import ./workbook { Workbook }
+import ./workbook { Voltage, Workbook }
 
 // There are few wavelengths and names, so that edits often clash.
 table Nanometers | value: Int {
@@ -27,13 +27,19 @@ type TableEdit =
   | add_material(Name)
   | rename_material(Name)
   | remove_material
+  | set_voltage(Voltage?)
 
 data Step { row: u8, column: u8, change: TableEdit }
 type Steps = List<Step> where it.size <= 20
 
 // A row has a wavelength, its light and each material's coefficient. `in_use` names the material of
 // each layer.
-data PlainTable { rows: List<List<Text>>, materials: List<Text>, in_use: List<Text> }
+data PlainTable {
+  rows: List<List<Text>>,
+  materials: List<Text>,
+  voltages: List<Voltage?>,
+  in_use: List<Text>,
+}
 
 fn PlainTable.of(book: Workbook) -> PlainTable {
   PlainTable {
@@ -42,6 +48,7 @@ fn PlainTable.of(book: Workbook) -> PlainTable {
         + book.materials.map(material => units.absorption(material.absorption[at]))
     }),
     materials: book.materials.map(material => material.name),
+    voltages: book.materials.map(material => material.voltage),
     in_use: book.stacks.flat_map(
       each => each.layers.map(layer => book.materials[layer.material].name)
     ),
@@ -65,6 +72,7 @@ fn PlainTable.apply(edit self, row: Size, column: Size, change: TableEdit) {
     :remove_band => if @rows.size > 1 { @rows.remove(row) }
     :add_material(name) => if @holder(name) is none {
       @materials.push(name.text)
+      @voltages.push(none)
       for edit each in @rows { each.push("0") }
     }
     :rename_material(name) => if (@holder(name) else material) == material {
@@ -76,8 +84,10 @@ fn PlainTable.apply(edit self, row: Size, column: Size, change: TableEdit) {
     }
     :remove_material => if material >= 0 and not @in_use.has(@materials[material]) {
       @materials.remove(material)
+      @voltages.remove(material)
       for edit each in @rows { each.remove(column) }
     }
+    :set_voltage(volts) => @voltages[material] = volts
   }
 
   @rows.sort_by(each => each[0].to_int() else panic("a wavelength is a number"))
@@ -92,6 +102,7 @@ fn TableEdit.keys(self) -> Text {
     :add_material(name) => "n{name.text}\r"
     :rename_material(name) => "r{name.text}\r"
     :remove_material => "x"
+    :set_voltage(volts) => "v{volts?.text() else ""}\r"
   }
 }
 
@@ -106,6 +117,7 @@ test "an edit lands on the selected entry, wherever that is" {
     TableEdit.remove_band,
     TableEdit.rename_material(:dye),
     TableEdit.remove_material,
+    TableEdit.set_voltage(2.5),
   )
   check_steps([Step { row: u8(each(0..9)), column: u8(each(0..6)), change }])
 }
@@ -119,7 +131,7 @@ fn check_steps(steps: [Step]) {
   for step in steps {
     (first, last) = match step.change {
       :move_band(_) => (0, 0)
-      :rename_material(_) => (2, plain.materials.size + 1)
+      :rename_material(_) | :set_voltage(_) => (2, plain.materials.size + 1)
       else => (1, plain.materials.size + 1)
     }
 

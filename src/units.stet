@@ -1,6 +1,6 @@
 // Quantities as people read and type them.
 import ./optics { Absorption, Light, PerCm, Thickness }
-import ./workbook { Wavelength }
+import ./workbook { Voltage, Volts, Wavelength }
 
 pub type Tenths = Decimal(1)
 type Thousandths = Decimal(3)
@@ -16,6 +16,10 @@ pub fn thickness(nanometers: Thickness) -> Text {
 }
 
 pub fn absorption(per_cm: Absorption) -> Text { per_cm.text().without_trailing_zeros() }
+
+pub fn voltage(volts: Voltage?) -> Text {
+  if volts is some(known) { "{known.text().without_trailing_zeros()} V" } else { "none" }
+}
 
 // In mA/cm², with nothing rounded away.
 pub fn current(microamps: Int) -> Text { Thousandths.units(microamps).text() }
@@ -41,6 +45,7 @@ pub table Unreadable | message: Str {
   wavelength         | "Give a whole number of nanometers, from 1 to 99,999."
   light              | "Give a whole number of units, from 0 to a billion."
   absorption         | "Give a coefficient from 0 to 10,000,000, with at most three decimal places."
+  voltage            | "Give a voltage from 0 to 5, with at most three decimal places."
 }
 
 // Keyboards have both the micro sign and the Greek letter.
@@ -75,4 +80,9 @@ pub fn read_light(typed: Str) -> Light {
 pub fn read_absorption(typed: Str) -> Absorption {
   number = PerCm.read(typed) else fail Unreadable.absorption
   Absorption.of(number) else fail Unreadable.absorption
+}
+
+pub fn read_voltage(typed: Str) -> Voltage {
+  number = Volts.read(typed.lower_ascii().trim_suffix("v").trim()) else fail Unreadable.voltage
+  Voltage.of(number) else fail Unreadable.voltage
 }

@@ -51,7 +51,14 @@ test "a number that's negative, too large or has a comma is refused" {
   expect read_wavelength(typed) fails :wavelength
   expect read_light(typed) fails :light
   expect read_absorption(typed) fails :absorption
+  expect read_voltage(typed) fails :voltage
 }
 
 expect read_wavelength("550 nm") == 550 and read_thickness(".5 um") == 500
 expect read_absorption("0.0004") fails :absorption
+
+test "a voltage reads back as it's shown" (volts: Voltage) {
+  expect read_voltage(voltage(volts)) == volts
+}
+
+expect read_voltage("V") fails :voltage
