@@ -1,8 +1,8 @@
-// Builds stacks and workbooks of the sample's materials.
-import ./optics { Thickness }
+// Builds stacks and workbooks for tests, mostly of the sample's materials.
+import ./optics { Absorption, Thickness }
 import ./sample
 import ./stack { Joint, Layer, Stack }
-import ./workbook { Workbook }
+import ./workbook { Band, Material, Voltage, Workbook }
 
 pub type SampleMaterial = Int where 0 <= it < 5
 pub data DrawnLayer { joint: Joint, material: SampleMaterial, thickness: Thickness }
@@ -18,4 +18,15 @@ pub fn lit_by(light: u8) -> Frozen<Workbook> {
   var book = sample.book()
   book.set_light(0, light)
   Frozen.of(book)
+}
+
+// One stack of one layer, which absorbs all of these bands.
+pub fn absorber(bands: [Band], voltage: Voltage) -> Workbook {
+  black = Material {
+    name: "Black",
+    absorption: List<Absorption>.filled(bands.size, 10_000_000),
+    voltage,
+  }
+
+  Workbook.new(bands, [black], [Stack.new("Absorber", Layer { material: 0, thickness: 1000 })])
 }
