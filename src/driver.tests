@@ -22,11 +22,18 @@ pub fn after(keys: Str, size: (Int, Int) = (80, 24)) -> Driver {
 
 // Starts with this stack in place of the sample's, and selects one of its layers.
 pub fn on_layer(stack: Stack, layer: Size) -> Driver {
-  book = Workbook.new(sample.book().bands, sample.book().materials, [stack])
+  opened(Workbook.new(sample.book().bands, sample.book().materials, [stack]), down.repeat(layer))
+}
+
+// Types into a program that has just opened this workbook.
+pub fn opened(book: Workbook, keys: Str) -> Driver {
   var driver = Driver { app: App.new(book), session: ui.Session.new((80, 24)) }
-  driver.press(down.repeat(layer))
+  driver.press(keys)
   driver
 }
+
+// The keys that give the sample's silicon a voltage, from the first page and back to it.
+pub fn silicon_at(volts: Str) -> Text { "\t{left.repeat(6)}{right.repeat(3)}v{volts}\r\t\t" }
 
 pub fn Driver.press(edit self, keys: Str) {
   @session.send_keys(keys, uses_alt: false)

@@ -24,6 +24,9 @@ pub fn voltage(volts: Voltage?) -> Text {
 // In mA/cm², with nothing rounded away.
 pub fn current(microamps: Int) -> Text { Thousandths.units(microamps).text() }
 
+// In mW/cm², with halves rounded up.
+pub fn power(nanowatts: Int) -> Text { Thousandths.units(nanowatts).div(1000, :half_up).text() }
+
 // In percent, with halves rounded up. There's no share of nothing.
 pub fn share(part: Int, whole: Int) -> Tenths? {
   if whole == 0 { return none }

@@ -5,6 +5,8 @@ test "a thickness is shown exactly, in the unit that suits it" {
 
 expect current(15_018) == "15.018" and current(0) == "0.000"
 
+expect power(2500) == "0.003" and power(2499) == "0.002" and power(0) == "0.000"
+
 expect cell_name(0) == "A"
   and cell_name(25) == "Z"
   and cell_name(26) == "AA"

@@ -13,7 +13,7 @@ test "a voltage stays with its material, through deleting, renaming and opening 
     expect quit(first) == 0
 
     second = start("")
-    press(second, "\t", "Voltage")
+    press(second, "\t", "Germanium")
     rows = screen(second).lines().map(line => line.words().list().join(" "))
     expect rows[1] == "Band, nm Light Perovskite Silicon Other Germanium Glass"
     expect rows[2] == "Voltage 1 V 0.62 V 0.95 V 0.22 V 0 V"

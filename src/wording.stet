@@ -1,6 +1,8 @@
 // A stack's results, in words.
+import extra/tui
 import ./analysis { Budget }
 import ./circuit { Cell, Circuit, Group }
+import ./power { NoPower, Power }
 import ./stack { Stack }
 import ./units { cell_name, percent }
 import ./workbook { Workbook }
@@ -63,4 +65,22 @@ pub fn budget(light: Budget) -> Text {
   "Of all the light, {percent(light.used, total)} is used, "
     + "{percent(light.held_back, total)} is held back "
     + "and {percent(light.passed_through, total)} passes through."
+}
+
+pub fn power_delivered(figures: Power) -> Text {
+  efficiency = percent(figures.delivered, figures.incoming)
+  whole = if figures.incoming == 0 { "" } else { " of the power in" }
+  "Power: {units.power(figures.delivered)} mW/cm²  Efficiency: {efficiency}{whole}"
+}
+
+// So that the reason fits in one row.
+const longest_name = 44
+
+pub fn no_power(book: Workbook, reason: NoPower) -> Text {
+  "No power figures: " + match reason {
+    :no_voltage(material) =>
+      "{tui.truncate(book.materials[material].name, longest_name)} has no voltage."
+    :voltage_too_high(cell) =>
+      "cell {cell_name(cell)}'s voltage is too high for the light that it absorbs."
+  }
 }
