@@ -2,10 +2,13 @@
 import unicode
 import extra/term_ui as ui
 import extra/tui { Style }
+import ./analysis { analyze }
 import ./app { App, Picker, Prompt, Question, field_in }
 import ./matching { Suggestion, Trial }
 import ./paint { muted }
+import ./power { Power }
 import ./units
+import ./wording
 
 pub fn show(edit app: App) {
   dialog = app.dialog else return
@@ -80,6 +83,17 @@ fn trial_row(title: Str, trial: Trial) -> List<Text> {
   ]
 }
 
+// The stack's power with the selected layer at this trial's thickness.
+fn trial_power(app: App, trial: Trial) -> Text {
+  var stack = copy app.stack()
+  stack.set_thickness(app.cursor.layer, trial.thickness)
+  figures = Power(app.book.value, stack, analyze(app.book.value, stack)) catch reason {
+    return "none, since {wording.why_no_power(app.book.value, reason)}"
+  }
+
+  "{units.power(figures.delivered)} mW/cm²"
+}
+
 fn suggestion_dialog(edit app: App, suggestion: Suggestion) {
   title = "Matching thickness for {app.book.materials[app.layer().material].name}"
   ui.dialog("suggestion", title, width: :fixed(66), () => {
@@ -93,6 +107,8 @@ fn suggestion_dialog(edit app: App, suggestion: Suggestion) {
       ui.label(line)
     }
 
+    ui.text("Power now:     {trial_power(app, suggestion.present)}")
+    ui.text("Power matched: {trial_power(app, suggestion.matched)}")
     if ui.is_pressed(:enter) { app.accept(suggestion) }
     footer(edit app, "uses it")
   })

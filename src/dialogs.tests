@@ -1,4 +1,4 @@
-import ./driver { after, down, left, right, up }
+import ./driver { after, down, left, right, silicon_at, up }
 
 test "a thickness can be typed" {
   expect after("t1.5 um\r").shows("▸A Perovskite 1.5 µm")
@@ -41,6 +41,21 @@ test "a matching thickness is shown, and used only after Enter" {
   expect after("f\x1b").screen == after("").screen
   expect after("f\r").shows("▸A Perovskite 291 nm")
   expect after("]f").shows("this cell isn't in series")
+}
+
+test "the offer has the stack's power now and matched, or the reason that there's none" {
+  expect after("f").shows("Power now: 25.301 mW/cm²")
+    and after("f").shows("Power matched: 31.754 mW/cm²")
+
+  missing = after("{silicon_at("")}f")
+  expect missing.shows("Matched 291 nm")
+    and missing.shows("Power now: none, since Silicon has no voltage")
+  expect missing.shows("Power matched: none, since Silicon has no voltage")
+
+  // A thinner perovskite leaves the silicon light that's worth more.
+  too_high = after("{silicon_at("1.46")}f")
+  expect too_high.shows("Power now: none, since cell B's voltage is too high")
+  expect too_high.shows("Matched 291 nm") and too_high.shows("Power matched: 48.218 mW/cm²")
 }
 
 test "when no thickness matches, the screen gives the right reason" {

@@ -76,11 +76,15 @@ pub fn power_delivered(figures: Power) -> Text {
 // So that the reason fits in one row.
 const longest_name = 44
 
-pub fn no_power(book: Workbook, reason: NoPower) -> Text {
-  "No power figures: " + match reason {
+pub fn why_no_power(book: Workbook, reason: NoPower) -> Text {
+  match reason {
     :no_voltage(material) =>
-      "{tui.truncate(book.materials[material].name, longest_name)} has no voltage."
+      "{tui.truncate(book.materials[material].name, longest_name)} has no voltage"
     :voltage_too_high(cell) =>
-      "cell {cell_name(cell)}'s voltage is too high for the light that it absorbs."
+      "cell {cell_name(cell)}'s voltage is too high for the light that it absorbs"
   }
+}
+
+pub fn no_power(book: Workbook, reason: NoPower) -> Text {
+  "No power figures: {why_no_power(book, reason)}."
 }
