@@ -4,6 +4,7 @@ import unicode
 import ./analysis
 import ./matching { Suggestion }
 import ./optics { Thickness }
+import ./ranking { Ranking }
 import ./stack { Layer, Stack }
 import ./units
 import ./wiring
@@ -41,6 +42,7 @@ pub type App {
   pub save_problem: SaveProblem? = none,
   past: List<Version> = [],
   undone: List<Version> = [],
+  last_ranking: Ranking? = none,
 }
 
 pub fn App.new(take book: Workbook) -> App { App { book: Frozen.of(book) } }
@@ -48,6 +50,15 @@ pub fn App.new(take book: Workbook) -> App { App { book: Frozen.of(book) } }
 pub fn App.stack(self) -> read Stack { @book.stacks[@cursor.stack] }
 
 pub fn App.layer(self) -> Layer { @stack().layers[@cursor.layer] }
+
+// Finding these takes an analysis of every stack, which is too slow to repeat at each redraw. So
+// they're kept until the workbook changes.
+pub fn App.best_stacks(edit self) -> List<Size> {
+  if @last_ranking is some(last) and last.book == @book { return last.best }
+  fresh = Ranking(@book)
+  @last_ranking = fresh
+  fresh.best
+}
 
 // Moves the selection by these steps. It stops at the ends.
 pub fn App.move(edit self, stacks: Int = 0, layers: Int = 0, bands: Int = 0, columns: Int = 0) {

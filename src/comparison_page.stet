@@ -2,11 +2,14 @@
 import extra/term_ui as ui
 import extra/tui { Style }
 import unicode/wrapping
-import ./analysis { Budget, analyze }
+import ./analysis { Analysis, Budget, analyze }
 import ./app { App }
 import ./paint { fitted, muted, run, strong }
+import ./power { Power }
+import ./stack { Stack }
 import ./units { percent }
 import ./wording
+import ./workbook { Workbook }
 
 const name_width = 24
 const share_width = 10
@@ -18,7 +21,13 @@ const layout_rows = 6
 fn shares(columns: [Text]) -> Text { columns.map(text => text.pad_start(share_width)).join("") }
 
 // One stack in the list. Its layers and its currents are wrapped into rows.
-type Entry { at: Size, light: Budget, layout: List<Text>, deliveries: List<Text> }
+type Entry {
+  at: Size,
+  light: Budget,
+  power: List<Text>,
+  layout: List<Text>,
+  deliveries: List<Text>,
+}
 
 fn wrapped(text: Str, columns: Size) -> List<Text> {
   wrapping
@@ -26,21 +35,32 @@ fn wrapped(text: Str, columns: Size) -> List<Text> {
     .map(row => indent + row)
 }
 
-fn Entry.new(app: App, at: Size, columns: Size) -> Entry {
+fn power_rows(book: Workbook, stack: Stack, results: Analysis) -> List<Text> {
+  figures = Power(book, stack, results) catch reason { return [wording.no_power(book, reason)] }
+  [wording.power_delivered(figures), wording.power_lost(figures)]
+}
+
+fn Entry.new(app: App, at: Size, columns: Size, rows: Int) -> Entry {
   stack = app.book.stacks[at]
   results = analyze(app.book.value, stack)
+  figures = power_rows(app.book.value, stack, results).flat_map(row => wrapped(row, columns))
   layout = wording.layout(app.book.value, stack, results.circuit)
+  deliveries = wrapped(wording.deliveries(results.circuit), columns)
+
+  // The name takes a row, and wrapping the layers can take an extra one.
+  room = (rows - 2 - figures.size - deliveries.size).clamp(1, layout_rows)
   Entry {
     at,
     light: results.budget(),
-    layout: wrapped(tui.truncate(layout, layout_rows * columns), columns),
-    deliveries: wrapped(wording.deliveries(results.circuit), columns),
+    power: figures,
+    layout: wrapped(tui.truncate(layout, room * columns), columns),
+    deliveries,
   }
 }
 
-fn Entry.rows(self) -> Int { 2 + @layout.size + @deliveries.size }
+fn Entry.rows(self) -> Int { 2 + @power.size + @layout.size + @deliveries.size }
 
-fn Entry.show(self, app: App, bar_width: Size) {
+fn Entry.show(self, app: App, is_best: Bool, bar_width: Size) {
   (stack, light) = (app.book.stacks[@at], @light)
   (marker, style) = if @at == app.cursor.stack { ("▸", paint.selected) } else { (" ", paint.slab) }
   name = [run(fitted("{marker}{stack.name}", name_width - 1), style), run(" ")]
@@ -49,6 +69,9 @@ fn Entry.show(self, app: App, bar_width: Size) {
     [light.used, light.held_back, light.passed_through].map(part => percent(part, light.total()))
 
   ui.styled_text(name + bar + [run(shares(parts))], wraps: false)
+  mark = run(if is_best { "  ◀ best" } else { "" }, Style { color: :green, bold: true })
+  ui.styled_text([run(@power[0]), mark], wraps: false)
+  for row in @power[1..] { ui.label(row) }
   for row in @layout { ui.label(row, style: muted) }
   for row in @deliveries { ui.label(row) }
   ui.label("")
@@ -57,12 +80,12 @@ fn Entry.show(self, app: App, bar_width: Size) {
 // As many whole entries as fit, around the selected one.
 fn entries_in_view(app: App, columns: Size, rows: Int) -> List<Entry> {
   selected = app.cursor.stack
-  var entries: List<Entry> = [Entry.new(app, selected, columns)]
+  var entries: List<Entry> = [Entry.new(app, selected, columns, rows)]
   for distance in 1..rows {
     for at in [selected - distance, selected + distance] {
       is_next = 0 <= at < app.book.stacks.size and entries.any(entry => (entry.at - at).abs() == 1)
       if not is_next { continue }
-      next = Entry.new(app, at, columns)
+      next = Entry.new(app, at, columns, rows)
       if entries.sum(entry => entry.rows()) + next.rows() <= rows { entries.push(next) }
     }
   }
@@ -70,7 +93,11 @@ fn entries_in_view(app: App, columns: Size, rows: Int) -> List<Entry> {
   entries.sorted_by(entry => entry.at)
 }
 
-pub fn show(app: App, columns: Size, rows: Size) {
+pub fn show(edit app: App, columns: Size, rows: Size) {
+  best = app.best_stacks()
+  incoming = units.power(power.incoming(app.book.value))
+  ui.label("Power in: {incoming} mW/cm². {wording.best(app.book.value, best)}", style: strong)
+
   bar_width = max(columns - name_width - 3 * share_width, 0)
   ui.label(
     fitted("Where the light goes", name_width + bar_width)
@@ -78,7 +105,9 @@ pub fn show(app: App, columns: Size, rows: Size) {
     style: strong,
   )
 
-  for entry in entries_in_view(app, columns, rows - 1) { entry.show(app, bar_width) }
+  for entry in entries_in_view(app, columns, rows - 2) {
+    entry.show(app, best.has(entry.at), bar_width)
+  }
 }
 
 pub fn keys(edit app: App) {

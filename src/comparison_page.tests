@@ -1,5 +1,7 @@
-import ./driver { after, down, on_layer, up }
-import ./helpers { DrawnLayers, stack_of }
+import ./driver { Driver, after, down, left, on_layer, opened, silicon_at, up }
+import ./helpers { DrawnLayers, absorber, stack_of }
+import ./stack { Joint, Layer }
+import ./workbook { Band }
 
 test "each stack is listed with its layers, its currents and where its light goes" {
   page = after("\t\t")
@@ -28,7 +30,7 @@ test "a fourth cell's current isn't cut off" {
   expect page.shows("0.000 mA/cm² from D")
 }
 
-test "all of the selected stack's layers and currents are shown, wherever it's listed" (
+test "all of the selected stack's power, layers and currents are shown, wherever it's listed" (
   drawn: DrawnLayers,
 ) {
   var page = on_layer(stack_of(drawn), 0)
@@ -37,9 +39,10 @@ test "all of the selected stack's layers and currents are shown, wherever it's l
     (book, stack) = (page.app.book.value, page.app.stack())
     circuit = analyze(book, stack).circuit
     (_, some(selected)) = page.screen.cut_text("▸{stack.name}") else panic("it isn't in view")
-    details = selected.lines()[1..].join(" ").words().list().join(" ")
+    details = selected.lines()[1..].join(" ").replace("◀ best", "").words().list().join(" ")
+    figures = power_rows(book, stack, analyze(book, stack)).join(" ").words().list().join(" ")
     expect details.starts_with(
-      "{wording.layout(book, stack, circuit)} {wording.deliveries(circuit)}"
+      "{figures} {wording.layout(book, stack, circuit)} {wording.deliveries(circuit)}"
     )
     page.press(up)
   }
@@ -61,4 +64,76 @@ test "a copy, a new name and a deletion are of the selected stack" {
   expect after("{select}nX\r").app.book.stacks == above + [before[at], named] + below
   expect after("{select}rX\r").app.book.stacks == above + [named] + below
   expect after("{select}d").app.book.stacks == above + below
+}
+
+// The names of the stacks in view that are marked best. A name is in the row above its mark.
+fn Driver.marked(self) -> List<Text> {
+  rows = @screen.lines()
+  var names = List<Text>()
+  for at, row in rows {
+    if row.contains("◀ best") {
+      names.push(rows[at - 1].char_list()[2..name_width].map(each => "{each}").join("").trim())
+    }
+  }
+
+  names
+}
+
+test "each stack has its power and its losses, and the one with the most is best" {
+  page = after("\t\t")
+  expect page.shows("Power in: 94.410 mW/cm². Best: Separate tandem")
+  expect page.shows("Power: 25.301 mW/cm². Efficiency: 26.8% of the power in")
+  expect page.shows("Power lost: 8.4% held back, 44.9% as heat, 19.9% passed through")
+  expect page.shows("Power: 33.269 mW/cm². Efficiency: 35.2% of the power in ◀ best")
+  expect page.shows("Power: 26.293 mW/cm². Efficiency: 27.9%")
+  expect page.marked() == ["Separate tandem"]
+}
+
+test "germanium alone uses all the light, and turns most of its power to heat" {
+  page = after("]]dd\t\t")
+  expect page.shows("100.0% 0.0% 0.0%") and page.shows("Power: 13.090 mW/cm². Efficiency: 13.9%")
+  expect page.shows("86.1% as heat") and page.marked() == ["Separate tandem"]
+}
+
+test "the mark follows each change, and its undoing" {
+  var page = after("\t\t{down}nTwin\r")
+  expect page.marked() == ["Separate tandem", "Twin"]
+  expect page.shows("Best: Separate tandem, tied with 1 more")
+  page.press("{up}d")
+  expect page.marked() == ["Twin"]
+  page.press("uu")
+  expect page.marked() == ["Separate tandem"]
+  page.press("\t{silicon_at("1.46")}\t\t")
+  expect page.marked() == ["Triple junction"]
+    and page.screen.count("cell B's voltage is too high") == 2
+}
+
+test "a band's wavelength sets the power that comes in" {
+  page = after("\t{left}{down.repeat(8)}1300\r\t")
+  expect page.shows("Power in: 95.994") and page.shows("Power: 25.301 mW/cm². Efficiency: 26.4%")
+}
+
+test "the first best stack is named while it's out of view" {
+  page = after("]]n1\rn2\rn3\rn4\r\t\t")
+  expect page.shows("Best: Separate tandem") and page.marked() == []
+}
+
+test "in the dark there are no shares, and no stack is best" {
+  page = opened(absorber([Band { wavelength: 500, light: 0 }], 2.481), "\t\t")
+  expect page.shows("Power in: 0.000 mW/cm². No stack is best.") and page.marked() == []
+  expect page.shows("Efficiency: -") and page.shows("- held back, - as heat, - passed through")
+}
+
+test "the largest powers leave room for the mark" {
+  bands = List.filled_by(2000, at => Band { wavelength: at + 1, light: 1_000_000_000 })
+  page = opened(absorber(bands, 5), "\t\t")
+  expect page.shows("Power in: 10139876000.000 mW/cm². Best: Absorber")
+  expect page.shows("Power: 10000000000.000 mW/cm². Efficiency: 98.6% of the power in ◀ best")
+}
+
+test "forty separate cells show their power and every current" {
+  film = Layer { material: 1, thickness: 10_000 }
+  var page = on_layer(Stack.new("Tall", film, List.filled(39, (Joint.separate, film))), 0)
+  page.press("\t\t")
+  expect page.shows("Power lost:") and page.shows("from AN")
 }

@@ -104,23 +104,23 @@ test "no key that edits a layer alters what those above it absorb" (
 }
 
 test "a stack shows its power and efficiency" {
-  expect after("").shows("Power: 25.301 mW/cm² Efficiency: 26.8% of the power in")
-  expect after("f\r").shows("Power: 31.754 mW/cm² Efficiency: 33.6%")
+  expect after("").shows("Power: 25.301 mW/cm². Efficiency: 26.8% of the power in")
+  expect after("f\r").shows("Power: 31.754 mW/cm². Efficiency: 33.6%")
 
   triple = after("]]")
-  expect triple.shows("Power: 26.293 mW/cm² Efficiency: 27.9%")
+  expect triple.shows("Power: 26.293 mW/cm². Efficiency: 27.9%")
   expect triple.shows("▸A GaInP 900 nm") and triple.shows("C Germanium 150 µm")
   expect ["10.645 1.3 V", "weakest 0.95 V", "10.645 0.22 V"].all(row => triple.shows(row))
 }
 
 test "a cell of two layers has the lower of their voltages" {
   page = after(each("f\ruww", "jww"))
-  expect page.shows("39.204 39.204 0.62 V") and page.shows("24.306 mW/cm² Efficiency: 25.7%")
+  expect page.shows("39.204 39.204 0.62 V") and page.shows("24.306 mW/cm². Efficiency: 25.7%")
 }
 
 test "a voltage that's too high leaves the currents, and says why there's no power" {
   var page = after("]{silicon_at("1.45")}")
-  expect page.shows("Power: 46.232 mW/cm² Efficiency: 49.0%")
+  expect page.shows("Power: 46.232 mW/cm². Efficiency: 49.0%")
   page.press(silicon_at("1.46"))
   expect page.shows("No power figures: cell B's voltage is too high for the light that it absorbs.")
   expect page.shows("15.618 15.618 1.46 V") and not page.shows("Efficiency")
@@ -138,9 +138,9 @@ test "a missing voltage is named before one that's too high, however long the na
 
 test "a stack can deliver all the power, and in the dark it has no efficiency" {
   var page = opened(absorber([Band { wavelength: 500, light: 1000 }], 2.48), "")
-  expect page.shows("Power: 2.480 mW/cm² Efficiency: 100.0%")
+  expect page.shows("Power: 2.480 mW/cm². Efficiency: 100.0%")
   page.press("\t{right}v2.481\r\t\t")
   expect page.shows("No power figures: cell A's voltage is too high")
   page.press("\t{left}0\r\t\t")
-  expect page.shows("Power: 0.000 mW/cm² Efficiency: -")
+  expect page.shows("Power: 0.000 mW/cm². Efficiency: -")
 }

@@ -15,14 +15,15 @@ const common_help: List<(Text, Text)> = [
   ("q", "quit"),
 ]
 
-// This runs again after every key or timer, so change the state only inside a handler.
+// This runs again after every key or timer, so change the state only inside a handler. The one
+// exception is `App.best_stacks`, which only remembers its answer.
 pub fn show(edit app: App) {
   ui.column(padding: (1, 0), () => {
     title_bar(app)
     ui.with_size((columns, rows) => match app.cursor.page {
       :stack => stack_page.show(app, columns, rows)
       :inputs => inputs_page.show(app, columns, rows)
-      :comparison => comparison_page.show(app, columns, rows)
+      :comparison => comparison_page.show(edit app, columns, rows)
     })
 
     if app.save_problem is some(problem) { save_warning(problem) }

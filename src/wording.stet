@@ -70,7 +70,7 @@ pub fn budget(light: Budget) -> Text {
 pub fn power_delivered(figures: Power) -> Text {
   efficiency = percent(figures.delivered, figures.incoming)
   whole = if figures.incoming == 0 { "" } else { " of the power in" }
-  "Power: {units.power(figures.delivered)} mW/cm²  Efficiency: {efficiency}{whole}"
+  "Power: {units.power(figures.delivered)} mW/cm². Efficiency: {efficiency}{whole}"
 }
 
 // So that the reason fits in one row.
@@ -87,4 +87,16 @@ pub fn why_no_power(book: Workbook, reason: NoPower) -> Text {
 
 pub fn no_power(book: Workbook, reason: NoPower) -> Text {
   "No power figures: {why_no_power(book, reason)}."
+}
+
+pub fn power_lost(figures: Power) -> Text {
+  "Power lost: {percent(figures.held_back, figures.incoming)} held back, "
+    + "{percent(figures.heat, figures.incoming)} as heat, "
+    + "{percent(figures.passed_through, figures.incoming)} passed through"
+}
+
+pub fn best(book: Workbook, stacks: [Size]) -> Text {
+  first = stacks.first() else return "No stack is best."
+  tie = if stacks.size == 1 { "" } else { ", tied with {stacks.size - 1} more" }
+  "Best: {book.stacks[first].name}{tie}"
 }
