@@ -2,12 +2,16 @@
 import csv
 import file_details { resolve_link }
 import io
-import ./analysis { analyze }
+import ./analysis { Analysis, analyze }
+import ./power { Power }
+import ./ranking
+import ./stack { Stack }
 import ./units
 import ./wording
 import ./workbook { Workbook }
 
-const headings: List<Text> = [
+// A comparison from before there were voltages has just these.
+const light_headings: List<Text> = [
   "Stack",
   "Cell",
   "Layers",
@@ -20,37 +24,73 @@ const headings: List<Text> = [
   "Stack's light passed through",
 ]
 
+const headings: List<Text> = light_headings + [
+  "Cell's voltage (V)",
+  "Stack's power in (mW/cm²)",
+  "Stack's power delivered (mW/cm²)",
+  "Stack's power held back (mW/cm²)",
+  "Stack's power lost as heat (mW/cm²)",
+  "Stack's power passed through (mW/cm²)",
+  "Stack's efficiency (%)",
+  "Best",
+]
+
 // Without it, Excel doesn't read the file as UTF-8.
 const byte_order_mark = "\u{feff}"
 
 fn to_csv(rows: [List<Text>]) -> Text {
   var writer = csv.Writer.for_people(',')
-  writer.write_row(headings)
   for row in rows { writer.write_row(row) }
   byte_order_mark + writer.take_text()
 }
 
+fn is_comparison(bytes: [u8]) -> Bool {
+  bytes.starts_with(to_csv([headings])) or bytes.starts_with(to_csv([light_headings]))
+}
+
+fn yes_or_no(answer: Bool) -> Text {
+  if answer { "yes" } else { "no" }
+}
+
+// The five powers and the efficiency.
+fn power_fields(book: Workbook, stack: Stack, results: Analysis) -> List<Text> {
+  figures = Power(book, stack, results) catch _ { return List<Text>.filled(6, "") }
+  powers: List<Int> = [
+    figures.incoming,
+    figures.delivered,
+    figures.held_back,
+    figures.heat,
+    figures.passed_through,
+  ]
+  powers.map(units.exact_power) + [units.share(figures.delivered, figures.incoming)?.text() else ""]
+}
+
 fn cell_rows(book: Workbook) -> List<List<Text>> {
   var rows = List<List<Text>>()
-  for stack in book.stacks {
+  best = ranking.best_stacks(book)
+  for position, stack in book.stacks {
     results = analyze(book, stack)
     light = results.budget()
+    stack_fields = power_fields(book, stack, results) + [yes_or_no(best.has(position))]
     for group in results.circuit.groups {
       blamed = results.circuit.holding_back(group)
       for at in group.cells.first..group.cells.end {
         cell = results.circuit.cells[at]
-        rows.push([
-          stack.name,
-          units.cell_name(at),
-          wording.layers(book, stack, cell),
-          wording.group_name(group),
-          units.current(cell.current),
-          units.current(group.current),
-          if blamed.has(at) { "yes" } else { "no" },
-          "{light.used}",
-          "{light.held_back}",
-          "{light.passed_through}",
-        ])
+        rows.push(
+          [
+            stack.name,
+            units.cell_name(at),
+            wording.layers(book, stack, cell),
+            wording.group_name(group),
+            units.current(cell.current),
+            units.current(group.current),
+            yes_or_no(blamed.has(at)),
+            "{light.used}",
+            "{light.held_back}",
+            "{light.passed_through}",
+            power.cell_voltage(book, stack, cell)?.text() else "",
+          ] + stack_fields
+        )
       }
     }
   }
@@ -77,9 +117,9 @@ fn is_workbook_file(path: Path, book_path: Path) -> Bool {
 pub fn save(path: Path, book: Workbook, book_path: Path) {
   if is_workbook_file(path, book_path) { fail Taken.by_workbook }
 
-  contents = to_csv(cell_rows(book)).into_bytes()
+  contents = to_csv([headings] + cell_rows(book)).into_bytes()
   io.update(path, wait: 2s, found => {
-    if found is some(bytes) and not bytes.is_empty() and not bytes.starts_with(to_csv([])) {
+    if found is some(bytes) and not bytes.is_empty() and not is_comparison(bytes) {
       fail Taken.by_other
     }
 

@@ -1,6 +1,8 @@
 import file_details
 import system { FakeDisk }
+import ./helpers { absorber }
 import ./sample
+import ./workbook { Band }
 
 with Fs, Disk, FileInfo, FileControl = FakeDisk.new()
 
@@ -57,4 +59,47 @@ test "a comparison is saved though the workbook is a link into a missing folder"
   file_details.make_symlink("nowhere/lab.json", "lab.json")
   save("lab.csv", sample.book(), "lab.json")
   expect io.read_text("lab.csv").contains("Series tandem")
+}
+
+// The fields for the voltage and the power, in each cell's row.
+fn power_columns(book: Workbook) -> List<Text> {
+  save("lab.csv", book, "lab.json")
+  io.read_text("lab.csv")
+    .replace("\"", "")
+    .lines()[1..]
+    .map(row => row.split(',').list()[10..].join(","))
+}
+
+test "a cell's row ends with its voltage and its stack's power" {
+  rows = power_columns(sample.book())
+  expect rows[1] == "0.620,94.409600,25.301160,7.968000,42.356236,18.784204,26.8,no"
+  expect rows.map(row => row.ends_with(",yes")) == [false, false, true, true, false, false, false]
+}
+
+test "the largest powers are saved exactly" {
+  bands = List.filled_by(2000, at => Band { wavelength: at + 1, light: 1_000_000_000 })
+  expect power_columns(absorber(bands, 5))
+    == ["5.000,10139876000.000000,10000000000.000000,0.000000,139876000.000000,0.000000,98.6,yes"]
+}
+
+test "a voltage or a figure that's missing is left empty, and zero isn't missing" {
+  expect power_columns(absorber([Band { wavelength: 500, light: 1000 }], 2.481))
+    == ["2.481,,,,,,,no"]
+  expect power_columns(absorber([Band { wavelength: 500, light: 0 }], 0))
+    == ["0.000,0.000000,0.000000,0.000000,0.000000,0.000000,,no"]
+
+  // One of the first cell's two materials has no voltage.
+  var book = sample.book()
+  var stack = copy book.stacks[2].value
+  stack.set_joint(0, :same_cell)
+  book.set_stack(2, stack)
+  book.set_voltage(3, none)
+  expect power_columns(book)[4..] == [",,,,,,,no", "0.220,,,,,,,no"]
+}
+
+test "a table with other columns after a comparison's isn't replaced" {
+  extended = to_csv([each(light_headings, headings) + ["My notes"]])
+  io.save("lab.csv", extended)
+  expect save("lab.csv", sample.book(), "lab.json") fails Taken(:by_other)
+  expect io.read_text("lab.csv") == extended
 }

@@ -114,13 +114,16 @@ test "s saves a comparison of every stack, in place of the last one" with scenar
     expect quit(program) == 0
 
     saved = read_file("comparison.csv") else panic("nothing was saved")
+    series = "94.409600,25.301160,7.968000,42.356236,18.784204,26.8,no"
+    separate = "94.409600,33.269160,0.000000,42.356236,18.784204,35.2,no"
+    triple = "94.409600,34.190910,0.231880,59.986810,0.000000,36.2,yes"
     expect saved.replace("\"", "").lines()[1..] == [
-      "Series tandem,A,Perovskite 600 nm,A-B,23.586,15.618,no,31236,7968,20296",
-      "Series tandem,B,Silicon 180 µm,A-B,15.618,15.618,yes,31236,7968,20296",
-      "Separate tandem,A,Perovskite 600 nm,A,23.586,23.586,no,39204,0,20296",
-      "Separate tandem,B,Silicon 180 µm,B,15.618,15.618,no,39204,0,20296",
-      "Triple junction,A,GaInP 900 nm + GaAs 1 µm,A-B,29.223,29.223,yes,58446,1054,0",
-      "Triple junction,B,Germanium 150 µm,A-B,30.277,29.223,no,58446,1054,0",
+      "Series tandem,A,Perovskite 600 nm,A-B,23.586,15.618,no,31236,7968,20296,1.000,{series}",
+      "Series tandem,B,Silicon 180 µm,A-B,15.618,15.618,yes,31236,7968,20296,0.620,{series}",
+      "Separate tandem,A,Perovskite 600 nm,A,23.586,23.586,no,39204,0,20296,1.000,{separate}",
+      "Separate tandem,B,Silicon 180 µm,B,15.618,15.618,no,39204,0,20296,0.620,{separate}",
+      "Triple junction,A,GaInP 900 nm + GaAs 1 µm,A-B,29.223,29.223,yes,58446,1054,0,0.950,{triple}",
+      "Triple junction,B,Germanium 150 µm,A-B,30.277,29.223,no,58446,1054,0,0.220,{triple}",
     ]
   })
 }

@@ -27,6 +27,9 @@ pub fn current(microamps: Int) -> Text { Thousandths.units(microamps).text() }
 // In mW/cm², with halves rounded up.
 pub fn power(nanowatts: Int) -> Text { Thousandths.units(nanowatts).div(1000, :half_up).text() }
 
+// The same, with nothing rounded away.
+pub fn exact_power(nanowatts: Int) -> Text { Millionths.units(nanowatts).text() }
+
 // In percent, with halves rounded up. There's no share of nothing.
 pub fn share(part: Int, whole: Int) -> Tenths? {
   if whole == 0 { return none }

@@ -19,7 +19,7 @@ program.quit()
 with open("large.csv", encoding="utf-8-sig") as file:
     rows = list(csv.reader(file))[1:]
 assert len(rows) == STACKS * LAYERS
-assert all(sum(map(int, row[-3:])) == BANDS * LIGHT for row in rows), "light was lost"
+assert all(sum(map(int, row[7:10])) == BANDS * LIGHT for row in rows), "light was lost"
 assert float(rows[0][5]) > float(rows[LAYERS][5]), "the match didn't help"
 with open("large.json") as file:
     assert json.load(file)["stacks"][0]["layers"][0]["thickness"] < 100
