@@ -12,8 +12,12 @@ signal.alarm(60)
 write_workbook("large.json", STACKS, LAYERS)
 program = Program("large.json", "--comparison", "large.csv")
 
-# Match the top layer, visit the other pages and save the comparison.
-program.press("f\r\t\ts")
+# Match the top layer, change a voltage, change the list of stacks, and save the comparison.
+RIGHT, DOWN = "\x1b[C", "\x1b[B"
+for key in ["f", "\r", "\t", RIGHT, "v", ".", "4", "\r", "\t", DOWN, "d", "u", "s"]:
+    seconds = program.time_key(key)
+    print(f"{key!r}: {seconds:.3f} s")
+    assert seconds < 1, f"{key!r} took {seconds:.1f} s"
 program.quit()
 
 with open("large.csv", encoding="utf-8-sig") as file:
@@ -21,5 +25,10 @@ with open("large.csv", encoding="utf-8-sig") as file:
 assert len(rows) == STACKS * LAYERS
 assert all(sum(map(int, row[7:10])) == BANDS * LIGHT for row in rows), "light was lost"
 assert float(rows[0][5]) > float(rows[LAYERS][5]), "the match didn't help"
+for row in rows:
+    came_in, *parts = (int(field.replace(".", "")) for field in row[11:16])
+    assert sum(parts) == came_in and min(parts) >= 0, "power was lost"
+assert [row[10] for row in rows[:2]] == ["0.400", "0.500"]
+assert [row[17] for row in rows[::LAYERS]] == ["yes"] + ["no"] * (STACKS - 1)
 with open("large.json") as file:
     assert json.load(file)["stacks"][0]["layers"][0]["thickness"] < 100

@@ -7,8 +7,10 @@ import select
 import struct
 import subprocess
 import termios
+import time
 
 BANDS, MATERIALS, LIGHT = 2000, 40, 10**9
+END_OF_FRAME = b"\x1b[?2026l"
 
 
 def write_workbook(path, stacks, layers):
@@ -19,7 +21,11 @@ def write_workbook(path, stacks, layers):
     book = {
         "bands": [{"wavelength": 280 + at, "light": LIGHT} for at in range(BANDS)],
         "materials": [
-            {"name": f"Film {at}", "absorption": [band + at for band in range(BANDS)]}
+            {
+                "name": f"Film {at}",
+                "absorption": [band + at for band in range(BANDS)],
+                "voltage": 0.5,
+            }
             for at in range(MATERIALS)
         ],
         "stacks": [{"name": f"Stack {at}", **stack} for at in range(stacks)],
@@ -39,11 +45,13 @@ class Program:
         )
         os.close(terminal)
         os.set_blocking(self.keyboard, False)
+        self.read_until(END_OF_FRAME)
 
+    def read_until(self, expected):
         shown = b""
-        while b"Passed" not in shown:
+        while expected not in shown:
             output = self.read_screen()
-            assert output, "it ended before it drew the stack"
+            assert output, f"it ended before it drew {expected}"
             shown += output
 
     def read_screen(self):
@@ -62,6 +70,13 @@ class Program:
                 assert self.read_screen(), "it ended early"
             if writable:
                 unsent = unsent[os.write(self.keyboard, unsent):]
+
+    def time_key(self, key):
+        """Returns the seconds until the screen is redrawn, so the key has to change it."""
+        started = time.monotonic()
+        os.write(self.keyboard, key.encode())
+        self.read_until(END_OF_FRAME)
+        return time.monotonic() - started
 
     def quit(self):
         self.press("q")
