@@ -17,6 +17,11 @@ pub spec fn shares_of(book: Workbook, layers: [Layer], band: Int) -> [Transmitta
   )
 }
 
+// What's left of one band below the first `depth` layers.
+pub spec fn left_of_band(book: Workbook, layers: [Layer], band: Int, depth: Int) -> Int {
+  optics.left_at(book.bands.get(band)?.light else 0, shares_of(book, layers, band), depth)
+}
+
 // What the layer at `depth` absorbs of one band.
 pub spec fn absorbs(book: Workbook, layers: [Layer], band: Int, depth: Int) -> Int {
   (light, through) = (book.bands.get(band)?.light else 0, shares_of(book, layers, band))
@@ -42,10 +47,28 @@ fn follow_bands(book: Workbook, layers: [Layer]) -> List<List<Passage>> {
     every depth, passage in path { passage.absorbed == absorbs(book, layers, band, depth) }
   }
 
+  claim every band, path in result {
+    every depth, passage in path {
+      passage.transmitted == left_of_band(book, layers, band, depth + 1)
+    }
+  }
+
   List.filled_by(
     book.bands.size,
     band => optics.follow(book.bands[band].light, shares(book, layers, band)),
   )
+}
+
+// This is what becomes of the workbook's light in this stack.
+pub spec fn Analysis.is_of(self, book: Workbook, stack: Stack) -> Bool {
+  @circuit.follows(totals(book, stack.layers), stack.joints)
+    and @paths.size == book.bands.size
+    and every band, path in @paths {
+      path.size == stack.layers.size and every depth, passage in path {
+        passage.incoming == left_of_band(book, stack.layers, band, depth)
+          and passage.transmitted == left_of_band(book, stack.layers, band, depth + 1)
+      }
+    }
 }
 
 pub fn analyze(book: Workbook, stack: Stack) -> Analysis {
@@ -68,6 +91,7 @@ pub fn analyze(book: Workbook, stack: Stack) -> Analysis {
   }
 
   claim result.circuit.follows(totals(book, stack.layers), stack.joints)
+  claim result.is_of(book, stack)
 
   paths = follow_bands(book, stack.layers)
   absorbed = List.filled_by(stack.layers.size, layer => paths.sum(path => path[layer].absorbed))

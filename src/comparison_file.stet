@@ -54,6 +54,8 @@ fn yes_or_no(answer: Bool) -> Text {
 
 // The five powers and the efficiency.
 fn power_fields(book: Workbook, stack: Stack, results: Analysis) -> List<Text> {
+  proved require results.is_of(book, stack)
+
   figures = Power(book, stack, results) catch _ { return List<Text>.filled(6, "") }
   powers: List<Int> = [
     figures.incoming,

@@ -36,6 +36,8 @@ fn wrapped(text: Str, columns: Size) -> List<Text> {
 }
 
 fn power_rows(book: Workbook, stack: Stack, results: Analysis) -> List<Text> {
+  proved require results.is_of(book, stack)
+
   figures = Power(book, stack, results) catch reason { return [wording.no_power(book, reason)] }
   [wording.power_delivered(figures), wording.power_lost(figures)]
 }

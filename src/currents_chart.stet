@@ -62,6 +62,8 @@ fn cell_row(app: App, circuit: Circuit, at: Size, scale: Scale) {
 }
 
 fn power_line(app: App, analysis: Analysis) -> Text {
+  proved require analysis.is_of(app.book.value, app.stack())
+
   figures = Power(app.book.value, app.stack(), analysis) catch reason {
     return wording.no_power(app.book.value, reason)
   }
@@ -71,6 +73,8 @@ fn power_line(app: App, analysis: Analysis) -> Text {
 
 // Shows as many cells as `cell_rows` allows, around the selected one.
 pub fn show(app: App, analysis: Analysis, columns: Size, cell_rows: Size) {
+  proved require analysis.is_of(app.book.value, app.stack())
+
   circuit = analysis.circuit
   scale = scale_for(circuit, columns)
   selected = circuit.cell_of(app.cursor.layer)

@@ -3,7 +3,7 @@
 // As a layer thickens, its own cell can only gain light and the others can only lose it. So the
 // group's current rises until the two meet, and never rises again. A binary search finds that
 // place.
-import ./analysis { analyze, shares_of, totals }
+import ./analysis { analyze, left_of_band, shares_of, totals }
 import ./optics { Thickness, thickest, thinnest }
 import ./stack { Layer, Stack }
 import ./wiring { could_give, end_of, first_of, is_in_series, weakest_other }

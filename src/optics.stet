@@ -84,6 +84,8 @@ pub fn follow(light: Light, shares: [Transmittance]) -> List<Passage> {
     result[at].absorbed == left_at(light, shares, at) - left_at(light, shares, at + 1)
   }
 
+  claim every at in 0..shares.size { result[at].transmitted == left_at(light, shares, at + 1) }
+
   var path = List<Passage>(), incoming = light
   for depth, share in shares {
     invariant incoming == (path.last()?.transmitted else light)

@@ -8,10 +8,6 @@ spec fn is_darker(book: Workbook, thin: [Layer], thick: [Layer], layer: Int) -> 
   }
 }
 
-spec fn left_of_band(book: Workbook, layers: [Layer], band: Int, depth: Int) -> Int {
-  optics.left_at(book.bands.get(band)?.light else 0, shares_of(book, layers, band), depth)
-}
-
 // All the light that's left below the first `depth` layers.
 spec fn left(book: Workbook, layers: [Layer], depth: Int) -> Int {
   range_list(0, book.bands.size).sum(band => left_of_band(book, layers, band, depth))
