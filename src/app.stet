@@ -54,6 +54,9 @@ pub fn App.layer(self) -> Layer { @stack().layers[@cursor.layer] }
 // Finding these takes an analysis of every stack, which is too slow to repeat at each redraw. So
 // they're kept until the workbook changes.
 pub fn App.best_stacks(edit self) -> List<Size> {
+  claim result == ranking.best_stacks(@book.value)
+  claim @book == old @book and @cursor == old @cursor
+
   if @last_ranking is some(last) and last.book == @book { return last.best }
   fresh = Ranking(@book)
   @last_ranking = fresh
