@@ -157,6 +157,34 @@ pub proof fn lower_edits_are_ignored(
   )
 }
 
+// These two workbooks are the same, but for their materials' voltages.
+pub spec fn differ_only_in_voltages(before: Workbook, after: Workbook) -> Bool {
+  after.bands == before.bands
+    and after.stacks == before.stacks
+    and after.materials.size == before.materials.size
+    and every at, material in before.materials {
+      after.materials[at].name == material.name
+        and after.materials[at].absorption == material.absorption
+    }
+}
+
+// A voltage never alters what a layer absorbs. Every current follows from those totals.
+pub proof fn voltages_are_ignored(before: Workbook, after: Workbook, layers: [Layer]) {
+  require differ_only_in_voltages(before, after)
+
+  claim every band in 0..before.bands.size {
+    every depth in 0..layers.size {
+      absorbs(after, layers, band, depth) == absorbs(before, layers, band, depth)
+    }
+  }
+
+  claim totals(after, layers) == totals(before, layers)
+
+  prove every band in 0..before.bands.size {
+    shares_of(after, layers, band) == shares_of(before, layers, band)
+  }
+}
+
 // What's left of a band below the last layer.
 pub fn Analysis.escaped(self, band: Size) -> Light {
   @paths[band].last()?.transmitted else panic("a stack has a layer")

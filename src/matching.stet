@@ -206,3 +206,23 @@ pub fn suggest(book: Workbook, stack: Stack, layer: Size) -> Suggestion {
 
   Suggestion { present, matched }
 }
+
+// A voltage never alters the suggested thickness, or the reason that there's none.
+pub proof fn voltages_are_ignored(before: Workbook, after: Workbook, stack: Stack, layer: Size) {
+  require analysis.differ_only_in_voltages(before, after) and optics.thicker_is_never_clearer()
+
+  claim if suggest(before, stack, layer) returns was {
+    if suggest(after, stack, layer) returns now { now == was }
+  }
+
+  claim every thickness: Thickness {
+    is_behind_at(after, stack, layer, thickness) == is_behind_at(before, stack, layer, thickness)
+  }
+
+  prove every thickness: Thickness {
+    totals(after, resized(stack, layer, thickness))
+      == totals(before, resized(stack, layer, thickness))
+  } by {
+    analysis.voltages_are_ignored(before, after, resized(stack, layer, thickness))
+  }
+}

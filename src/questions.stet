@@ -43,6 +43,10 @@ pub fn App.answer(edit self, prompt: Prompt) {
     @book == old @book or (old self).is_alike_above(self, old @cursor.layer)
   }
 
+  claim if prompt.question is :voltage(_) {
+    analysis.differ_only_in_voltages(old @book.value, @book.value)
+  }
+
   @dialog = none
   typed = unicode.trim(prompt.typed)
   if typed.is_empty() and prompt.question is not :voltage(_) { return }

@@ -1,7 +1,7 @@
 import ./analysis { analyze }
 import ./driver { Driver, after, down, left, on_layer, opened, right, silicon_at, up }
-import ./helpers { DrawnLayers, absorber, stack_of }
-import ./workbook { Band }
+import ./helpers { DrawnLayers, SampleMaterial, absorber, stack_of }
+import ./workbook { Band, Voltage }
 
 test "each band's column adds up to the light that came in" {
   page = after("")
@@ -143,4 +143,20 @@ test "a stack can deliver all the power, and in the dark it has no efficiency" {
   expect page.shows("No power figures: cell A's voltage is too high")
   page.press("\t{left}0\r\t\t")
   expect page.shows("Power: 0.000 mW/cm². Efficiency: -")
+}
+
+test "no voltage alters the light that's absorbed, a current or a suggested thickness" (
+  drawn: DrawnLayers,
+  choice: u8,
+  material: SampleMaterial,
+  volts: Voltage?,
+) {
+  var before = on_layer(stack_of(drawn), choice % drawn.size)
+  var page = on_layer(stack_of(drawn), choice % drawn.size)
+  page.press("\t{right.repeat(material + 1)}v{volts?.text() else ""}\r\t\tf")
+  before.press("f")
+  expect page.app.book.materials[material].voltage == volts
+  expect analyze(page.app.book.value, page.app.stack())
+    == analyze(before.app.book.value, before.app.stack())
+  expect page.app.dialog == before.app.dialog and page.app.notice == before.app.notice
 }
