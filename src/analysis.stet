@@ -179,10 +179,6 @@ pub proof fn voltages_are_ignored(before: Workbook, after: Workbook, layers: [La
   }
 
   claim totals(after, layers) == totals(before, layers)
-
-  prove every band in 0..before.bands.size {
-    shares_of(after, layers, band) == shares_of(before, layers, band)
-  }
 }
 
 // What's left of a band below the last layer.

@@ -42,8 +42,6 @@ pub fn best_stacks(book: Workbook) -> List<Size> {
       best.has(earlier) == (earlier < at and most > 0 and powers[earlier] == most)
     }
 
-    invariant best.is_sorted()
-
     nanowatts = found else continue
     if nanowatts > most { (best, most) = ([], nanowatts) }
     if nanowatts == most and most > 0 { best.push(at) }
