@@ -1,14 +1,13 @@
 # Notes
 
 ## Open questions
-- Must the four parts of the power add up as they're *printed*? They do in whole nW/cm², and so in the saved comparison. On screen each is rounded by itself, halves up, as the ticket says, so the four shares can come to 99.9% or 100.1%.
-- With no light, is the saved efficiency `-` or empty? It's taken to be a missing figure, and left empty.
+- Should a rounded thickness be suggested when it would lower the group's current? The ticket doesn't say, and rule 4 forbids it, so it isn't, and the offer says why. With Series tandem's perovskite at 291 nm already, 290 nm would take 19.601 mA/cm² down to 19.580, so `r` does nothing there. `t` can still set it.
 
 ## Rules that must always hold
 1. No light appears or vanishes: in every band, what is absorbed and what is transmitted add up to exactly what came in, in whole units.
 2. A series group delivers only the current of its weakest cell.
 3. Changing a lower layer never alters what an upper one absorbs.
-4. Taking a suggested thickness never lowers what that layer's series group delivers.
+4. Taking a suggested thickness, matched or rounded, never lowers what that layer's series group delivers.
 5. Editing the bands or the materials never turns a layer into another material, or gives one band's numbers or one material's voltage to another.
 6. My saved work is never half written, and is never silently replaced by another copy of the program.
 7. Bands are in order of wavelength, and no two share one. Every material and stack has a name, and no two materials or two stacks share one, whatever its case.
@@ -18,13 +17,15 @@
 11. Wherever power is shown, what's delivered, held back, lost as heat and passed through add up to exactly what came in, and none is negative. So no stack is over 100% efficient.
 12. Changing a voltage never alters any light absorbed, any current or any suggested thickness.
 13. No stack delivers more power than one that's marked best.
+14. Once I take either suggestion, the stack has exactly the thickness, currents and power that the offer showed for it, and no other layer has changed thickness.
 
 ## Other rules that a user would notice
 - A voltage is from 0 to 5 V, with up to three decimal places, and may be typed with its `V`. A new material has none, and nor does one that's saved without a `"voltage"`. An empty answer to `v` clears it, though to any other question it changes nothing.
 - A cell has no voltage if one of its layers' materials has none.
-- A stack with no power figures has all five powers and its efficiency empty in the saved comparison, even the power in. A cell's voltage is still given, if it has one.
-- The offer from `f` gives the power now and matched, or for each the reason that there's none. It matches currents, so the power can fall.
-- On screen, power has three decimal places and every share has one, whether it's of light or of power. Halves round up. The best stacks are chosen by exact power, so two that look equal may not both be marked.
+- A stack with no power figures has all five powers and its efficiency empty in the saved comparison, even the power in. A cell's voltage is still given, if it has one. With no light, the saved efficiency is empty.
+- The offer from `f` gives the power at each of its thicknesses, or for each the reason that there's none. It matches currents, so the power can fall.
+- The rounded suggestion is the matched thickness to two significant digits, halves up. There's none if that's the matched thickness itself, or if the group would deliver less there than it does now. If it's the thickness that the layer has, it's still offered, and taking it leaves nothing to undo.
+- On screen, power has three decimal places and every share has one, whether it's of light or of power. Each is rounded by itself, halves up, so the shares can come to 99.9% or 100.1%. The best stacks are chosen by exact power, so two that look equal may not both be marked.
 - A cell is a run of neighboring layers, and a series group is a run of neighboring cells. Every layer is in a cell.
 - All the stacks in a workbook share its spectrum and materials, so a comparison is always under one light.
 - A thickness is a whole number of nanometers up to 10 mm. A band has up to a billion units, and a coefficient is up to 10,000,000 per cm, with three decimal places. A number with a comma is refused, since it could be read two ways.
