@@ -5,6 +5,7 @@ import ./analysis
 import ./matching { Suggestion }
 import ./optics { Thickness }
 import ./ranking { Ranking }
+import ./rounding
 import ./stack { Layer, Stack }
 import ./units
 import ./wiring
@@ -145,22 +146,19 @@ pub fn App.set_thickness(edit self, thickness: Thickness) {
   @change_stack((edit draft, at) => draft.set_thickness(at, thickness))
 }
 
-// One in the second digit, so that a key suits a film as well as a wafer.
-fn thickness_step(thickness: Int) -> Int { Int(10).pow(max("{thickness}".size - 2, 0)) }
-
 pub fn App.thicken(edit self) {
   claim (old self).is_alike_above(self, old @cursor.layer)
 
   now = @layer().thickness
   if now == optics.thickest { return @say("A layer can't be any thicker.") }
-  @set_thickness((now + 1).round_up(thickness_step(now)))
+  @set_thickness((now + 1).round_up(rounding.step(now)))
 }
 
 pub fn App.thin(edit self) {
   claim (old self).is_alike_above(self, old @cursor.layer)
 
   less = Thickness.of(@layer().thickness - 1) else return @say("A layer can't be any thinner.")
-  @set_thickness(less - less % thickness_step(less))
+  @set_thickness(less - less % rounding.step(less))
 }
 
 // Changes the joint below the selected layer. The last layer has only the one above it.
