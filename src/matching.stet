@@ -5,6 +5,7 @@
 // place.
 import ./analysis { analyze, left_of_band, shares_of, totals }
 import ./optics { Thickness, thickest, thinnest }
+import ./rounding
 import ./stack { Layer, Stack }
 import ./wiring { could_give, end_of, first_of, is_in_series, weakest_other }
 import ./workbook { Workbook }
@@ -18,7 +19,10 @@ pub fn Trial.delivered(self) -> Int { min(@own, @others) }
 
 fn Trial.keeps_up(self) -> Bool { @own >= @others }
 
-pub data Suggestion { present: Trial, matched: Trial }
+// The matched thickness once it's rounded, or the reason that this isn't suggested.
+pub type Rounded = offered(Trial) | round_already | delivers_less(Thickness)
+
+pub data Suggestion { present: Trial, matched: Trial, rounded: Rounded }
 
 pub table NoMatch | message: Str {
   not_in_series   | "There's nothing to match: this cell isn't in series with another."
@@ -150,7 +154,17 @@ fn best_thickness(book: Workbook, stack: Stack, layer: Size) -> Thickness {
   best
 }
 
-// Suggests the least thickness at which the layer's group delivers the most that it can.
+fn round_off(book: Workbook, stack: Stack, layer: Size, present: Trial, matched: Trial) -> Rounded {
+  thickness = rounding.nearest(matched.thickness)
+  if thickness == matched.thickness { return :round_already }
+
+  // A layer that's at or near its match can do better as it is.
+  trial = try_thickness(book, stack, layer, thickness)
+  if trial.delivered() < present.delivered() { :delivers_less(thickness) } else { :offered(trial) }
+}
+
+// Suggests the least thickness at which the layer's group delivers the most that it can, and the
+// round thickness nearest to that.
 pub fn suggest(book: Workbook, stack: Stack, layer: Size) -> Suggestion {
   claim if not is_in_series(stack.joints, layer) {
     fails NoMatch.not_in_series
@@ -204,7 +218,7 @@ pub fn suggest(book: Workbook, stack: Stack, layer: Size) -> Suggestion {
     panic("a thicker layer is never clearer")
   }
 
-  Suggestion { present, matched }
+  Suggestion { present, matched, rounded: round_off(book, stack, layer, present, matched) }
 }
 
 // A voltage never alters the suggested thickness, or the reason that there's none.

@@ -14,7 +14,19 @@ test "the sample tandem is matched by thinning its top cell" {
   expect suggest(book, book.stacks[0], 0) == Suggestion {
     present: Trial { thickness: 600, own: 23_586, others: 15_618 },
     matched: Trial { thickness: 291, own: 19_601, others: 19_603 },
+    rounded: :offered(Trial { thickness: 290, own: 19_580, others: 19_624 }),
   }
+}
+
+fn rounded_from(thickness: Thickness) -> Rounded {
+  var tandem = copy sample.book().stacks[0].value
+  tandem.set_thickness(0, thickness)
+  suggest(sample.book(), tandem, 0).rounded
+}
+
+test "a rounded thickness is offered unless the group delivers more as it is" {
+  expect [291, 292].all(present => rounded_from(present) == :delivers_less(290))
+  expect [289, 290, 293].all(present => rounded_from(present) == rounded_from(600))
 }
 
 test "it says why there's no match" {
@@ -129,6 +141,7 @@ fn check_suggestion(book: Workbook, stack: Stack, layer: Size, other: Thickness)
   expect plain_refusal(book, stack, layer) is none
   expect plain_trial(book, stack, layer, stack.layers[layer].thickness) == suggestion.present
   expect plain_trial(book, stack, layer, best) == suggestion.matched
+  check_rounded(book, stack, layer, suggestion)
 
   most = delivered(book, stack, layer, best)
   expect most == suggestion.matched.delivered()
@@ -141,5 +154,29 @@ fn check_suggestion(book: Workbook, stack: Stack, layer: Size, other: Thickness)
   for rival in rivals {
     current = delivered(book, stack, layer, rival)
     expect current < most or (current == most and rival >= best)
+  }
+}
+
+// This rounds as a person would, by looking at the third digit.
+fn plain_rounding(thickness: Thickness) -> Thickness {
+  var digits: Int = thickness, zeros = 0, dropped = 0
+  while digits > 99 {
+    (digits, zeros, dropped) = (digits / 10, zeros + 1, digits % 10)
+  }
+
+  if dropped >= 5 { digits += 1 }
+  digits * Int(10).pow(zeros)
+}
+
+fn check_rounded(book: Workbook, stack: Stack, layer: Size, suggestion: Suggestion) {
+  thickness = plain_rounding(suggestion.matched.thickness)
+  now = delivered(book, stack, layer, stack.layers[layer].thickness)
+  if thickness == suggestion.matched.thickness {
+    expect suggestion.rounded == :round_already
+  } else if delivered(book, stack, layer, thickness) < now {
+    expect suggestion.rounded == :delivers_less(thickness)
+  } else {
+    expect suggestion.rounded is :offered(trial)
+      and plain_trial(book, stack, layer, thickness) == trial
   }
 }
