@@ -41,6 +41,7 @@
 - Only `.json` is dropped from a name for its rescue file, so `lab.v2` has `lab.v2.rescue-1.json`. If the workbook's name is a link, the rescue file is beside the link.
 - A run gives up its rescue file for the least free number if something else changes or deletes it, even with no new change to save, or if it may no longer write to it. If saves work for a while and then fail again, it goes back to the same rescue file.
 - The screen and the error name a rescue file only if the last attempt left the work in it.
+- While the offer from `f` is open, "Not saved" takes the place of the page's list of keys, to stay clear of the offer.
 - A file that isn't a valid workbook is refused with the reason, and left alone. It's never repaired. The reason names one fault, with the names, counts or wavelengths that lead to it, and counts materials, stacks and layers from 1. Bad JSON or a number out of range is given by its JSON path, which counts from 0.
 - `s` replaces an earlier comparison, with or without the columns for power, but no other kind of file, and doesn't take the place of a workbook that's yet to be saved, by its name or through links. Those names are compared as they're spelled, even on a disk that ignores case.
 - The comparison page cuts a stack's list of layers short after about six rows, or sooner to leave room for its currents. The CSV has them all.

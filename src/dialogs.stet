@@ -94,22 +94,40 @@ fn trial_power(app: App, trial: Trial) -> Text {
   "{units.power(figures.delivered)} mW/cm²"
 }
 
+fn suggestion_table(suggestion: Suggestion) -> Text {
+  var rows: List<List<Text>> = [
+    ["", "Thickness", "This cell", "Weakest other", "Delivered"],
+    trial_row("Now", suggestion.present),
+    trial_row("Matched", suggestion.matched),
+  ]
+
+  if suggestion.rounded is :offered(trial) { rows.push(trial_row("Rounded", trial)) }
+  unicode.format_table(rows, [:left, :right, :right, :right, :right])
+}
+
 fn suggestion_dialog(edit app: App, suggestion: Suggestion) {
   title = "Matching thickness for {app.book.materials[app.layer().material].name}"
   ui.dialog("suggestion", title, width: :fixed(66), () => {
-    rows: List<List<Text>> = [
-      ["", "Thickness", "This cell", "Weakest other", "Delivered"],
-      trial_row("Now", suggestion.present),
-      trial_row("Matched", suggestion.matched),
-    ]
-
-    for line in unicode.format_table(rows, [:left, :right, :right, :right, :right]).lines() {
-      ui.label(line)
+    for line in suggestion_table(suggestion).lines() { ui.label(line) }
+    match suggestion.rounded {
+      :offered(_) => {}
+      :round_already => ui.text(
+        "Rounded  none, since {units.thickness(suggestion.matched.thickness)} is round already"
+      )
+      :delivers_less(thickness) =>
+        ui.text("Rounded  none, since {units.thickness(thickness)} would deliver less than now")
     }
 
     ui.text("Power now:     {trial_power(app, suggestion.present)}")
     ui.text("Power matched: {trial_power(app, suggestion.matched)}")
-    if ui.is_pressed(:enter) { app.accept(suggestion) }
-    footer(edit app, "uses it")
+    if suggestion.rounded is :offered(rounded) {
+      ui.text("Power rounded: {trial_power(app, rounded)}")
+      footer(edit app, "uses Matched, r uses Rounded")
+      if ui.is_pressed(:char('r')) { app.accept(rounded) }
+    } else {
+      footer(edit app, "uses Matched")
+    }
+
+    if ui.is_pressed(:enter) { app.accept(suggestion.matched) }
   })
 }

@@ -69,7 +69,9 @@ test "when no thickness matches, the screen gives the right reason" {
 test "no key changes the selection or the stack under an open suggestion" {
   printable = List.filled_by(95, at => "{Char(' ' + u8(at))}")
   key = each(printable + [up, down, left, right, "\t", "\x1b[Z", "\x1b[1;2A", "\x1b[1;2B"])
-  page = after("+f{key}\r")
+
+  // An r would take a rounded suggestion, so it's tried where there's none.
+  page = after(if key == "r" { "t292\rfr\r" } else { "+f{key}\r" })
   expect page.app.book == after("f\r").app.book and page.app.cursor == after("").app.cursor
 }
 

@@ -107,16 +107,16 @@ spec fn App.delivers(self) -> Int {
   wiring.delivers(analysis.totals(@book.value, selected.layers), selected.joints, @cursor.layer)
 }
 
-// What it would deliver at the suggested thickness.
-spec fn App.would_deliver(self, suggestion: Suggestion) -> Int {
+// What it would deliver at this trial's thickness.
+spec fn App.would_deliver(self, trial: Trial) -> Int {
   selected = @book.stacks.get(@cursor.stack) else return 0
-  matching.delivered_at(@book.value, selected, @cursor.layer, suggestion.matched.thickness)
+  matching.delivered_at(@book.value, selected, @cursor.layer, trial.thickness)
 }
 
 pub fn App.suggest_thickness(edit self) {
   claim @book == old @book and @cursor == old @cursor
   claim if (old @dialog) is none and @dialog is some(:suggestion(offered)) {
-    @would_deliver(offered) >= @delivers()
+    @would_deliver(offered.matched) >= @delivers()
   }
 
   suggestion = matching.suggest(@book.value, @stack(), @cursor.layer) catch reason {
@@ -126,10 +126,10 @@ pub fn App.suggest_thickness(edit self) {
   @dialog = :suggestion(suggestion)
 }
 
-pub fn App.accept(edit self, suggestion: Suggestion) {
-  claim @delivers() == (old self).would_deliver(suggestion)
+pub fn App.accept(edit self, trial: Trial) {
+  claim @delivers() == (old self).would_deliver(trial)
   claim (old self).is_alike_above(self, old @cursor.layer)
 
   @dialog = none
-  @set_thickness(suggestion.matched.thickness)
+  @set_thickness(trial.thickness)
 }

@@ -94,7 +94,7 @@ test "no key that edits a layer alters what those above it absorb" (
   choice: u8,
 ) {
   layer = choice % drawn.size
-  for keys in ["+", "-", "t7\r", "f\r", "m{down}\r", "m{up}\r", "a\r", "d", "w", "j", "k"] {
+  for keys in ["+", "-", "t7\r", "f\r", "fr", "m{down}\r", "m{up}\r", "a\r", "d", "w", "j", "k"] {
     var page = on_layer(stack_of(drawn), layer)
     depth = if keys == "k" { max(layer - 1, 0) } else { layer }
     before = absorbed_above(page, depth)

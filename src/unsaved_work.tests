@@ -1,5 +1,6 @@
 // These tests run the real main on a simulated machine, and follow work that it can't save.
 import server/scenarios { HostProcess, main_host, read_file, write_file }
+import ./driver { silicon_at }
 import ./machine { press, quit, screen, start, top_thickness }
 import ./main
 
@@ -101,7 +102,8 @@ test "a change is rescued in time, however the run stops just after it" with sce
 
 test "the rescue file is named on every page and under every dialog, even in a deep folder"
     with scenarios {
-  (folder, keys) = ("solar-cells/".repeat(12), each("", "\t", "\t\t", "t", "m", "f"))
+  tallest_offer = "{silicon_at("5")}f"
+  (folder, keys) = ("solar-cells/".repeat(12), each("", "\t", "\t\t", "t", "m", "f", tallest_offer))
   scenarios.run(main.main, autostart: false, () => {
     write_file("{folder}notes.txt", "")
     program = overtaken("{folder}lab")

@@ -28,7 +28,11 @@ pub fn show(edit app: App) {
 
     if app.save_problem is some(problem) { save_warning(problem) }
     ui.text(app.notice, style: Style { color: :yellow })
-    key_help(app.cursor.page)
+
+    // An offer is tall enough to cover a long warning. The page's keys don't work under it, so
+    // they make room.
+    is_crowded = app.save_problem is not none and app.dialog is some(:suggestion(_))
+    if not is_crowded { key_help(app.cursor.page) }
   })
 
   keys(edit app)

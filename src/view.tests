@@ -19,7 +19,7 @@ test "undo goes back to where each change was made, and redo makes it again" {
 
 const moves: Text =
   "{up} {down} {left} {right} \t \r \x1b [ ] k j + - w d x u U a\r a500\r m{down}\r "
-    + "f\r nX\r rY\r 0\r 7\r v2\r v\r 1000000000\r t10000000\r"
+    + "f\r fr\x1b nX\r rY\r 0\r 7\r v2\r v\r 1000000000\r t10000000\r"
 
 test "whatever is typed, undo leads back to the start" (choices: List<u8>) {
   var page = after("")

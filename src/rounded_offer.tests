@@ -1,0 +1,103 @@
+// These tests read the rounded suggestion from the screen, and take it.
+import server/scenarios { read_file }
+import ./driver { Driver, after, opened, silicon_at }
+import ./machine { press, quit, start, top_thickness }
+import ./main
+import ./optics { Absorption }
+import ./stack { Layer, Stack }
+import ./workbook { Band, Material, Workbook }
+
+test "the offer has a rounded thickness below the matched one" {
+  page = after("f")
+  expect page.shows("Matched 291 nm") and page.shows("Rounded 290 nm 19.580 19.624 19.580")
+  expect page.screen.cut_text("291 nm").1?.contains("290 nm") == true
+  expect page.shows("Power rounded: 31.720 mW/cm²")
+  expect page.shows("Enter uses Matched, r uses Rounded, Esc cancels")
+}
+
+test "r takes the rounded thickness, as one change" {
+  var page = after("fr")
+  expect page.app.dialog is none and page.shows("▸A Perovskite 290 nm")
+  expect page.shows("19.580 19.580 ◀ weakest") and page.shows("19.624 19.580")
+  expect page.shows("Power: 31.720 mW/cm². Efficiency: 33.6%")
+  expect page.app.book == after("t290\r").app.book
+  page.press("u")
+  expect page.screen == after("").screen
+}
+
+test "a rounded thickness that's undone and redone is there when it's opened again" with scenarios {
+  scenarios.run(main.main, autostart: false, () => {
+    first = start("")
+    press(first, "fr", "Power: 31.720")
+    press(first, "u", "600 nm")
+    press(first, "U", "290 nm")
+    expect quit(first) == 0 and top_thickness(read_file("solarstack.json")) == 290
+    press(start(""), "", "290 nm")
+  })
+}
+
+test "Enter still takes the match, Esc cancels, and outside the offer r renames" {
+  expect after("f\r").app.layer().thickness == 291 and after("f\x1b").app.layer().thickness == 600
+  expect after(each("r", "f\x1br", "frr")).shows("Name of this stack")
+}
+
+test "when the match is round already, r does nothing" {
+  offer = after("]]f")
+  expect offer.shows("Matched 290 nm")
+    and offer.shows("Rounded none, since 290 nm is round already")
+  expect offer.shows("Enter uses Matched, Esc cancels") and not offer.shows("Power rounded")
+
+  var page = after("]]fr")
+  expect page.screen == offer.screen and page.app.layer().thickness == 900
+  page.press("\r")
+  expect page.app.dialog is none and page.app.layer().thickness == 290
+}
+
+test "when rounding would lower the group's current, r does nothing" {
+  offer = after("f\rf")
+  expect offer.shows("Rounded none, since 290 nm would deliver less than now")
+  expect offer.shows("Enter uses Matched, Esc cancels") and not offer.shows("Power rounded")
+
+  page = after("f\rfr")
+  expect page.screen == offer.screen and page.app.layer().thickness == 291
+}
+
+test "taking the thickness that the layer has closes the offer, and leaves nothing to undo" {
+  expect after("frf").shows("Rounded 290 nm") and after("frfr").screen == after("fr").screen
+  expect after("frfru").app.layer().thickness == 600
+}
+
+test "a rounded thickness is offered even with no power to show" {
+  var page = after("{silicon_at("")}f")
+  expect page.shows("Rounded 290 nm 19.580 19.624 19.580")
+  expect page.shows("Power rounded: none, since Silicon has no voltage")
+  page.press("r")
+  expect page.app.dialog is none and page.app.layer().thickness == 290
+}
+
+// The offer for 100 nm of a material that's in series with 1 mm of it, under one band.
+fn film_offer(coefficient: Absorption) -> Driver {
+  material = Material { name: "Film", absorption: [coefficient], voltage: 1 }
+  wafer = Layer { material: 0, thickness: 1_000_000 }
+  stack = Stack.new("Pair", Layer { material: 0, thickness: 100 }, [(:series, wafer)])
+  opened(Workbook.new([Band { wavelength: 500, light: 10_000 }], [material], [stack]), "f")
+}
+
+test "a match that's halfway is rounded up, even into the next unit" {
+  half = film_offer(24_320)
+  expect half.shows("Matched 285 nm") and half.shows("Rounded 290 nm 5.060 4.940 4.940")
+  expect half.shows("Power rounded: 9.880 mW/cm²")
+
+  carried = film_offer(6967)
+  expect carried.shows("Matched 995 nm") and carried.shows("Rounded 1 µm 5.018 4.982 4.982")
+  expect carried.shows("Power rounded: 9.964 mW/cm²")
+}
+
+test "a thick match keeps two digits, and a thin one has no more" {
+  thick = film_offer(480)
+  expect thick.shows("Matched 14.439 µm") and thick.shows("Rounded 14 µm 4.893 5.107 4.893")
+  expect thick.shows("Power rounded: 9.786 mW/cm²")
+
+  thin = film_offer(81_000)
+  expect thin.shows("Matched 86 nm") and thin.shows("86 nm is round already")
+}
