@@ -105,10 +105,17 @@ fn suggestion_table(suggestion: Suggestion) -> Text {
   unicode.format_table(rows, [:left, :right, :right, :right, :right])
 }
 
+// The box only grows for large currents. Its border and padding take four columns.
+fn suggestion_width(currents: Str) -> Size {
+  (headings, _) = currents.cut('\n')
+  max(tui.display_width(headings) + 4, 66)
+}
+
 fn suggestion_dialog(edit app: App, suggestion: Suggestion) {
   title = "Matching thickness for {app.book.materials[app.layer().material].name}"
-  ui.dialog("suggestion", title, width: :fixed(66), () => {
-    for line in suggestion_table(suggestion).lines() { ui.label(line) }
+  currents = suggestion_table(suggestion)
+  ui.dialog("suggestion", title, width: :fixed(suggestion_width(currents)), () => {
+    for line in currents.lines() { ui.label(line) }
     match suggestion.rounded {
       :offered(_) => {}
       :round_already => ui.text(

@@ -5,6 +5,7 @@ import ./machine { press, quit, start, top_thickness }
 import ./main
 import ./optics { Absorption }
 import ./stack { Layer, Stack }
+import ./units
 import ./workbook { Band, Material, Workbook }
 
 test "the offer has a rounded thickness below the matched one" {
@@ -100,4 +101,27 @@ test "a thick match keeps two digits, and a thin one has no more" {
 
   thin = film_offer(81_000)
   expect thin.shows("Matched 86 nm") and thin.shows("86 nm is round already")
+}
+
+// No workbook has longer currents or thicknesses, or a longer reason for having no power.
+test "the largest offer fits at 80 by 24" {
+  bands = List.filled_by(25_000, at => Band { wavelength: at + 1, light: 1_000_000_000 })
+  material = Material {
+    name: "Long".repeat(30),
+    absorption: List<Absorption>.filled(bands.size, 3),
+  }
+
+  slab = Layer { material: 0, thickness: 9_999_999 }
+  page = opened(Workbook.new(bands, [material], [Stack.new("Pair", slab, [(:series, slab)])]), "f")
+
+  some(:suggestion(offer)) = page.app.dialog else panic("there's no offer")
+  :offered(rounded) = offer.rounded else panic("there's no rounded thickness")
+  for trial in [offer.present, offer.matched, rounded] {
+    currents = [trial.own, trial.others, trial.delivered()].map(units.current)
+    expect page.shows("{units.thickness(trial.thickness)} {currents.join(" ")} │")
+  }
+
+  expect page.screen.count("│ has no voltage") == 3
+  expect page.shows("Enter uses Matched, r uses Rounded, Esc cancels")
+  expect ["╭", "╮", "╰", "╯"].all(corner => page.shows(corner))
 }
