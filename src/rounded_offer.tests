@@ -1,6 +1,8 @@
 // These tests read the rounded suggestion from the screen, and take it.
 import server/scenarios { read_file }
-import ./driver { Driver, after, opened, silicon_at }
+import ./analysis { analyze }
+import ./driver { Driver, after, on_layer, opened, silicon_at }
+import ./helpers { DrawnLayers, stack_of }
 import ./machine { press, quit, start, top_thickness }
 import ./main
 import ./optics { Absorption }
@@ -124,4 +126,41 @@ test "the largest offer fits at 80 by 24" {
   expect page.screen.count("│ has no voltage") == 3
   expect page.shows("Enter uses Matched, r uses Rounded, Esc cancels")
   expect ["╭", "╮", "╰", "╯"].all(corner => page.shows(corner))
+}
+
+// The selected layer's currents, in the offer's order. Its cell has to be in series.
+fn currents_of(page: Driver) -> List<Int> {
+  circuit = analyze(page.app.book.value, page.app.stack()).circuit
+  own = circuit.cell_of(page.app.cursor.layer)
+  group = circuit.group_of(own)
+  others = circuit.cells[group.cells.first..own] + circuit.cells[own + 1..group.cells.end]
+  weakest = others.map(cell => cell.current).min() else panic("it isn't in series")
+  [circuit.cells[own].current, weakest, group.current]
+}
+
+// Takes the suggestion with this title, if there is one.
+fn check_taking(edit page: Driver, title: Str, key: Str) {
+  page.press("f")
+  if not page.shows("uses {title}") { return page.press("\x1b") }
+  offer = page.screen.words().list().join(" ")
+  delivered = currents_of(page)[2]
+  var expected = copy page.app.stack()
+
+  page.press(key)
+  currents = currents_of(page).map(units.current).join(" ")
+  expect offer.contains("{title} {units.thickness(page.app.layer().thickness)} {currents} ")
+  (_, some(power)) = offer.cut_text("Power {title.lower_ascii()}: ") else panic("it has no power")
+  expect page.shows("Power: {power.cut(' ').0} mW/cm²")
+
+  expected.set_thickness(page.app.cursor.layer, page.app.layer().thickness)
+  expect page.app.stack() == expected and currents_of(page)[2] >= delivered
+}
+
+test "either suggestion gives what the offer showed, and never less current" (drawn: DrawnLayers) {
+  for layer in 0..drawn.size {
+    var page = on_layer(stack_of(drawn), layer)
+    check_taking(edit page, "Rounded", "r")
+    check_taking(edit page, "Matched", "\r")
+    check_taking(edit page, "Rounded", "r")
+  }
 }

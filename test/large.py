@@ -8,16 +8,26 @@ from support import BANDS, LIGHT, Program, write_workbook
 
 LAYERS, STACKS = 40, 20
 
+
+def time_keys(program, keys):
+    for key in keys:
+        seconds = program.time_key(key)
+        print(f"{key!r}: {seconds:.3f} s")
+        assert seconds < 1, f"{key!r} took {seconds:.1f} s"
+
+
+def top_thickness(path):
+    with open(path) as file:
+        return json.load(file)["stacks"][0]["layers"][0]["thickness"]
+
+
 signal.alarm(60)
-write_workbook("large.json", STACKS, LAYERS)
+book = write_workbook("large.json", STACKS, LAYERS)
 program = Program("large.json", "--comparison", "large.csv")
 
 # Match the top layer, change a voltage, change the list of stacks, and save the comparison.
 RIGHT, DOWN = "\x1b[C", "\x1b[B"
-for key in ["f", "\r", "\t", RIGHT, "v", ".", "4", "\r", "\t", DOWN, "d", "u", "s"]:
-    seconds = program.time_key(key)
-    print(f"{key!r}: {seconds:.3f} s")
-    assert seconds < 1, f"{key!r} took {seconds:.1f} s"
+time_keys(program, ["f", "\r", "\t", RIGHT, "v", ".", "4", "\r", "\t", DOWN, "d", "u", "s"])
 program.quit()
 
 with open("large.csv", encoding="utf-8-sig") as file:
@@ -30,5 +40,13 @@ for row in rows:
     assert sum(parts) == came_in and min(parts) >= 0, "power was lost"
 assert [row[10] for row in rows[:2]] == ["0.400", "0.500"]
 assert [row[17] for row in rows[::LAYERS]] == ["yes"] + ["no"] * (STACKS - 1)
-with open("large.json") as file:
-    assert json.load(file)["stacks"][0]["layers"][0]["thickness"] < 100
+assert top_thickness("large.json") < 100
+
+# That match was round already. A clearer top layer is matched at about 504 nm.
+book["materials"][0]["absorption"] = [band / 8 for band in range(BANDS)]
+with open("clear.json", "w") as file:
+    json.dump(book, file)
+program = Program("clear.json")
+time_keys(program, ["f", "r"])
+program.quit()
+assert top_thickness("clear.json") == 500
