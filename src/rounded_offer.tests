@@ -157,10 +157,16 @@ fn check_taking(edit page: Driver, title: Str, key: Str) {
 }
 
 test "either suggestion gives what the offer showed, and never less current" (drawn: DrawnLayers) {
-  for layer in 0..drawn.size {
-    var page = on_layer(stack_of(drawn), layer)
-    check_taking(edit page, "Rounded", "r")
-    check_taking(edit page, "Matched", "\r")
-    check_taking(edit page, "Rounded", "r")
+  // Few drawn stacks have a match, but the sample's tandem always does.
+  var tandem = copy after("").app.stack()
+  tandem.set_thickness(0, drawn[0].thickness)
+
+  for stack in [tandem, stack_of(drawn)] {
+    for layer in 0..stack.layers.size {
+      var page = on_layer(stack, layer)
+      check_taking(edit page, "Rounded", "r")
+      check_taking(edit page, "Matched", "\r")
+      check_taking(edit page, "Rounded", "r")
+    }
   }
 }
