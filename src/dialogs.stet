@@ -85,8 +85,7 @@ fn trial_row(title: Str, trial: Trial) -> List<Text> {
 
 // The stack's power with the selected layer at this trial's thickness.
 fn trial_power(app: App, trial: Trial) -> Text {
-  var stack = copy app.stack()
-  stack.set_thickness(app.cursor.layer, trial.thickness)
+  stack = app.stack_with(trial)
   figures = Power(app.book.value, stack, analyze(app.book.value, stack)) catch reason {
     return "none, since {wording.why_no_power(app.book.value, reason)}"
   }

@@ -30,7 +30,7 @@ pub table NoMatch | message: Str {
   always_behind   | "No thickness matches: this cell is the weakest, even with this layer at 10 mm."
 }
 
-spec fn resized(stack: Stack, layer: Int, thickness: Thickness) -> [Layer] {
+pub spec fn resized(stack: Stack, layer: Int, thickness: Thickness) -> [Layer] {
   present = stack.layers.get(layer) else return stack.layers
   stack.layers.with_item_at(layer, Layer { ..present, thickness })
 }
@@ -154,6 +154,25 @@ fn best_thickness(book: Workbook, stack: Stack, layer: Size) -> Thickness {
   best
 }
 
+// It's offered just when rounding changes the match, and leaves the group no worse off than now.
+spec fn Rounded.is_true_of(
+  self,
+  book: Workbook,
+  stack: Stack,
+  layer: Int,
+  matched: Thickness,
+) -> Bool {
+  now = wiring.delivers(totals(book, stack.layers), stack.joints, layer)
+  (self is :round_already) == rounding.is_round(matched) and match self {
+    :offered(trial) => trial.thickness == rounding.nearest(matched)
+      and trial.is_true_of(book, stack, layer)
+      and delivered_at(book, stack, layer, trial.thickness) >= now
+    :round_already => true
+    :delivers_less(thickness) =>
+      thickness == rounding.nearest(matched) and delivered_at(book, stack, layer, thickness) < now
+  }
+}
+
 fn round_off(book: Workbook, stack: Stack, layer: Size, present: Trial, matched: Trial) -> Rounded {
   thickness = rounding.nearest(matched.thickness)
   if thickness == matched.thickness { return :round_already }
@@ -191,12 +210,16 @@ pub fn suggest(book: Workbook, stack: Stack, layer: Size) -> Suggestion {
       and result.matched.is_true_of(book, stack, layer)
   }
 
+  claim if succeeds {
+    result.rounded.is_true_of(book, stack, layer, result.matched.thickness)
+  }
+
   claim if optics.thicker_is_never_clearer() and succeeds {
     is_best(book, stack, layer, result.matched.thickness)
   }
 
-  // Taking it never lowers the group's current. The check at the end makes that so, whatever `exp`
-  // does.
+  // Taking the match never lowers the group's current. The check at the end makes that so, whatever
+  // `exp` does.
   claim if succeeds {
     delivered_at(book, stack, layer, result.matched.thickness)
       >= wiring.delivers(totals(book, stack.layers), stack.joints, layer)
@@ -221,7 +244,7 @@ pub fn suggest(book: Workbook, stack: Stack, layer: Size) -> Suggestion {
   Suggestion { present, matched, rounded: round_off(book, stack, layer, present, matched) }
 }
 
-// A voltage never alters the suggested thickness, or the reason that there's none.
+// A voltage never alters a suggested thickness, or the reason that there's none.
 pub proof fn voltages_are_ignored(before: Workbook, after: Workbook, stack: Stack, layer: Size) {
   require analysis.differ_only_in_voltages(before, after) and optics.thicker_is_never_clearer()
 
@@ -238,5 +261,10 @@ pub proof fn voltages_are_ignored(before: Workbook, after: Workbook, stack: Stac
       == totals(before, resized(stack, layer, thickness))
   } by {
     analysis.voltages_are_ignored(before, after, resized(stack, layer, thickness))
+  }
+
+  analysis.voltages_are_ignored(before, after, stack.layers)
+  prove if suggest(before, stack, layer) returns was {
+    if suggest(after, stack, layer) returns now { now.matched.thickness == was.matched.thickness }
   }
 }

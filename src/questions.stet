@@ -117,6 +117,7 @@ pub fn App.suggest_thickness(edit self) {
   claim @book == old @book and @cursor == old @cursor
   claim if (old @dialog) is none and @dialog is some(:suggestion(offered)) {
     @would_deliver(offered.matched) >= @delivers()
+      and if offered.rounded is :offered(rounded) { @would_deliver(rounded) >= @delivers() }
   }
 
   suggestion = matching.suggest(@book.value, @stack(), @cursor.layer) catch reason {
@@ -126,7 +127,22 @@ pub fn App.suggest_thickness(edit self) {
   @dialog = :suggestion(suggestion)
 }
 
+// The selected stack, as it would be with this trial's thickness.
+pub fn App.stack_with(self, trial: Trial) -> Stack {
+  claim result.layers == matching.resized(@stack(), @cursor.layer, trial.thickness)
+  claim result.joints == @stack().joints
+
+  var draft = copy @stack()
+  draft.set_thickness(@cursor.layer, trial.thickness)
+  draft
+}
+
 pub fn App.accept(edit self, trial: Trial) {
+  // The stack becomes the one whose figures were shown, and nothing else changes.
+  claim @stack() == (old self).stack_with(trial)
+  claim @book.bands == old @book.bands and @book.materials == old @book.materials
+  claim @book.stacks.without(old @cursor.stack) == (old @book.stacks).without(old @cursor.stack)
+
   claim @delivers() == (old self).would_deliver(trial)
   claim (old self).is_alike_above(self, old @cursor.layer)
 

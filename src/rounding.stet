@@ -19,7 +19,7 @@ pub spec fn is_round(thickness: Int) -> Bool {
 }
 
 // No round thickness is nearer to `exact`, and none that's as near is thicker.
-pub spec fn is_nearest(rounded: Thickness, exact: Thickness) -> Bool {
+spec fn is_nearest(rounded: Thickness, exact: Thickness) -> Bool {
   is_round(rounded) and every other: Thickness {
     (distance, least) = ((other - exact).abs(), (rounded - exact).abs())
     if is_round(other) { distance > least or (distance == least and other <= rounded) }
@@ -30,6 +30,7 @@ pub spec fn is_nearest(rounded: Thickness, exact: Thickness) -> Bool {
 pub fn nearest(exact: Thickness) -> Thickness {
   claim is_nearest(result, exact)
   claim (result == exact) == is_round(exact)
+  claim never panics
 
   unit = step(exact)
 
