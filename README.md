@@ -28,6 +28,8 @@ If a save fails, as when another copy has changed the file, the screen says "Not
 
 To try it, press `n`, type a name and press Enter, which copies the first stack. Press `f` and Enter: the perovskite is thinned to 291 nm, the current rises from 15.618 to 19.601 mA/cm², and the power from 25.301 to 31.754 mW/cm². Press Tab twice to compare the two, and `s` to save the comparison.
 
+The offer from `f` also has the match rounded to two significant digits, here 290 nm, and `r` takes that. If the match is round already, or if its group would deliver less at the rounded thickness than it does now, the offer says so instead.
+
 | Page | Keys | What they do |
 |-|-|-|
 | Any | Tab, Shift-Tab | Go to the next or the previous page |
@@ -36,7 +38,7 @@ To try it, press `n`, type a name and press Enter, which copies the first stack.
 | Stack | ↑ ↓ ← → | Select a layer, and a band to follow |
 | | `k` `j`, or Shift with ↑ ↓ | Move the layer up or down |
 | | `+` `-` `t` | Thicken the layer, thin it, or type its thickness |
-| | `f` | Find the thickness that matches its cell to the rest of its series group |
+| | `f` | Find the thickness that matches its cell to the rest of its series group. Enter takes it, `r` takes it rounded, and Esc cancels |
 | | `w` | Wire it to the layer below: in series, separately, or as one cell |
 | | `m` `a` `d` | Change its material, add a layer below it, or delete it |
 | | `[` `]` `n` `r` | Go to another stack, or copy or rename this one |
@@ -74,6 +76,8 @@ For any workbook and any stack, in every calculation or edit that finishes:
 - A stack is found to be best just when it delivers some power, and no other delivers more. One with no figures never is.
 - Answering `v` changes nothing in the workbook but voltages, and those never alter what a layer absorbs, and so never alter a current.
 - A match is refused just when the cell is wired by itself, keeps up even at 1 nm, or is the weakest even at 10 mm, and for that reason. A suggestion's currents are the ones that the stack has at those thicknesses.
+- The rounded thickness is the nearest one to the match that has two significant digits, with halves up. It's suggested just when it differs from the match and the group delivers no less there than it does now. Otherwise the reason is the right one.
+- Taking either suggestion gives the selected layer that thickness, and changes no other layer, wiring, stack, material or band.
 - Adding, deleting or moving a band leaves the other bands' numbers alone, and a band keeps its own at a new wavelength. Setting one value changes no other, and a material keeps its voltage when it's renamed or the bands change. Adding, renaming or deleting a material leaves every layer made of what it was, and the other materials as they were.
 - Editing a stack's layers, or copying, renaming or deleting a stack, leaves the other stacks as they were. A copy has its original's layers and wiring.
 - Bands are in order of wavelength, with none repeated. Every material and stack has a name, and no two materials or two stacks share one.
@@ -81,16 +85,17 @@ For any workbook and any stack, in every calculation or edit that finishes:
 - The program deletes no file. It only ever writes one whole, and only as it saves the workbook, a rescue file or the comparison.
 
 The prover can't see into `exp`. So these are proved *given that a thicker layer never lets a greater share through*, which is only tested:
-- A suggestion is the least thickness at which the group delivers the most.
+- The matched thickness is the least at which the group delivers the most.
 - When no thickness matches, the reason is true at every thickness.
-- Changing a voltage never alters a suggestion.
+- Changing a voltage never alters either suggestion.
 
-That taking a suggestion never lowers the group's current follows from the first. It's also checked on every call, so it holds whatever `exp` does. That no key changes the stack or the selection while a suggestion is on offer is only tested.
+That taking the match never lowers the group's current follows from the first. It's also checked on every call, so it holds whatever `exp` does. That no key but the ones that take a suggestion changes the stack or the selection while it's on offer is only tested.
 
 These are only tested too:
 - That the share a layer transmits is the exponential above, to a millionth of a unit of light. Rounding that light to the nearest unit is proved.
 - The totals of light used and held back.
 - How powers and shares are rounded, and that a key is answered within a second with 2,000 bands and twenty stacks of forty layers.
+- That the power in an offer is the one that Stack shows once it's taken, and that the whole offer fits at 80 by 24.
 - Which names count as blank, or as the same, and how a file's fault is worded.
 - That each key makes the edit that it should, that a typed value goes to the selected entry, undo and the memory that it takes, and that the screen and the CSV show what was calculated.
 - That workbooks and comparisons from before there were voltages are still recognized. That the saved workbook reads back the same, and survives a failing disk, a kill or a power cut during a save, and a second copy of the program. That a comparison isn't saved in its place, even through a link.
