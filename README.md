@@ -72,33 +72,35 @@ For any workbook and any stack, in every calculation or edit that finishes:
 - A stack's cells and series groups follow its own joints, with each of its layers in one cell and each cell in one group. A cell's current is what its layers absorb, and a group delivers exactly its weakest cell's current.
 - A cell is found to hold back its group just when no other there is weaker, and one is stronger.
 - A stack's power in, and each of its four parts, is what the model above says. The parts add up to exactly what came in, and none is negative.
-- A stack has no power figures just when a layer's material has no voltage, or else a cell's heat would be negative. The reason is about the topmost one.
+- A stack has no power figures just when a layer's material has no voltage, or else a cell's heat would be negative. The reason names the topmost such material or cell.
 - A stack is found to be best just when it delivers some power, and no other delivers more. One with no figures never is.
 - Answering `v` changes nothing in the workbook but voltages, and those never alter what a layer absorbs, and so never alter a current.
-- A match is refused just when the cell is wired by itself, keeps up even at 1 nm, or is the weakest even at 10 mm, and for that reason. A suggestion's currents are the ones that the stack has at those thicknesses.
-- The rounded thickness is the nearest one to the match that has two significant digits, with halves up. It's suggested just when it differs from the match and the group delivers no less there than it does now. Otherwise the reason is the right one.
+- No match is suggested just when the cell is wired by itself, gives at least as much as the weakest other cell with the layer at 1 nm, or gives less with it at 10 mm. The reason says which. A suggestion's currents are the ones that the stack has at those thicknesses.
+- The rounded thickness is the nearest one to the match that has two significant digits, with halves up. It's suggested just when it differs from the match and the group delivers no less there than it does now. If it isn't suggested, the reason says which of those failed.
 - Taking either suggestion gives the selected layer that thickness, and changes no other layer, wiring, stack, material or band.
 - Adding, deleting or moving a band leaves the other bands' numbers alone, and a band keeps its own at a new wavelength. Setting one value changes no other, and a material keeps its voltage when it's renamed or the bands change. Adding, renaming or deleting a material leaves every layer made of what it was, and the other materials as they were.
 - Editing a stack's layers, or copying, renaming or deleting a stack, leaves the other stacks as they were. A copy has its original's layers and wiring.
 - Bands are in order of wavelength, with none repeated. Every material and stack has a name, and no two materials or two stacks share one.
-- A file whose JSON and numbers can be read is refused just when it breaks that, has no bands or no stacks, has the wrong count of coefficients or joints, or has a layer of a material that doesn't exist. The fault that's found is really there, with those names, counts and positions.
-- The program deletes no file. It only ever writes one whole, and only as it saves the workbook, a rescue file or the comparison.
+- A file whose JSON and numbers can be read is refused just when it breaks those rules of order and names, has no bands or no stacks, has the wrong count of coefficients or joints, or has a layer of a material that doesn't exist. The fault that's found is really there, with those names, counts and positions.
+- The program deletes none of your files. It only ever writes a file whole, and only as it saves the workbook, a rescue file or the comparison. A save can replace a file, and which ones it may replace is only tested.
 
 The prover can't see into `exp`. So these are proved *given that a thicker layer never lets a greater share through*, which is only tested:
 - The matched thickness is the least at which the group delivers the most.
 - When no thickness matches, the reason is true at every thickness.
 - Changing a voltage never alters either suggestion.
 
-That taking the match never lowers the group's current follows from the first. It's also checked on every call, so it holds whatever `exp` does. That no key but the ones that take a suggestion changes the stack or the selection while it's on offer is only tested.
+Taking the match never lowers its own group's current. That's proved on the same condition, and it's also checked each time that a match is found, so it holds whatever `exp` does. Either suggestion can still lower the current of a group below, and the stack's power.
 
-These are only tested too:
+These are only tested:
 - That the share a layer transmits is the exponential above, to a millionth of a unit of light. Rounding that light to the nearest unit is proved.
 - The totals of light used and held back.
 - How powers and shares are rounded, and that a key is answered within a second with 2,000 bands and twenty stacks of forty layers.
+- That the stack and the selection stay as they are while an offer is open.
 - That the power in an offer is the one that Stack shows once it's taken, and that the whole offer fits at 80 by 24.
 - Which names count as blank, or as the same, and how a file's fault is worded.
 - That each key makes the edit that it should, that a typed value goes to the selected entry, undo and the memory that it takes, and that the screen and the CSV show what was calculated.
-- That workbooks and comparisons from before there were voltages are still recognized. That the saved workbook reads back the same, and survives a failing disk, a kill or a power cut during a save, and a second copy of the program. That a comparison isn't saved in its place, even through a link.
+- That workbooks and comparisons from before there were voltages are still recognized. That the saved workbook reads back the same, and survives a failing disk, a kill or a power cut during a save, and a second copy of the program.
+- That `s` replaces only an empty file or one that starts with a comparison's headings, and never takes the workbook's place, even through a link.
 - That work that can't be saved reaches a rescue file in time, and that this replaces nothing that the run didn't write.
 
 Ranges are checked as a number is typed or a file is read. Indexes and overflow are checked at run time where they aren't proved.
