@@ -18,6 +18,7 @@
 12. Changing a voltage never alters any light absorbed, any current or any suggested thickness.
 13. No stack delivers more power than one that's marked best.
 14. Once I take either suggestion, the stack has exactly the thickness, currents and power that the offer showed for it, and no other layer has changed thickness.
+15. A run that has saved a change exits with 0 only if the workbook's file holds my latest work.
 
 ## Other rules that a user would notice
 - A voltage is from 0 to 5 V, with up to three decimal places, and may be typed with its `V`. A new material has none, and nor does one that's saved without a `"voltage"`. An empty answer to `v` clears it, though to any other question it changes nothing.
@@ -38,6 +39,7 @@
 - The workbook is saved within half a second of a change, before Ctrl-Z suspends the program, and at the end. Its file isn't created until something changes.
 - Undo reaches back to the start of the run. With 2,000 bands and forty materials, 2,000 changes to stacks stay under 100 MB. A change to the bands or the materials can cost a copy of that table, which is 0.7 MB.
 - If a change can't be saved, the screen says so and work goes on. That includes when something else has changed the file, even in the same way. If that's still so at the end, the program exits with 1, or by the signal that stopped it.
+- The check of the file at the end compares bytes, so the same workbook laid out another way counts as something else. Until the end or the next change, the screen doesn't say that the file has been replaced or deleted.
 - Only `.json` is dropped from a name for its rescue file, so `lab.v2` has `lab.v2.rescue-1.json`. If the workbook's name is a link, the rescue file is beside the link.
 - A run gives up its rescue file for the least free number if something else changes or deletes it, even with no new change to save, or if it may no longer write to it. If saves work for a while and then fail again, it goes back to the same rescue file.
 - The screen and the error name a rescue file only if the last attempt left the work in it.

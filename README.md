@@ -26,6 +26,8 @@ Use a terminal of at least 80 by 24. A new workbook starts with sunlight, five m
 
 If a save fails, as when another copy has changed the file, the screen says "Not saved" and your work goes to a *rescue file* in the same folder. For `lab.json` that's `lab.rescue-1.json`, or the least number that's free. It's an ordinary workbook, and is kept up to date for as long as saves fail. The screen names it, and so does the error if you quit. If that file can't be written either, the workbook is printed as JSON at the end.
 
+Once a run has saved a change, it checks the file at the end, however it's stopped, short of a kill. If the file is gone, it's saved again. If it holds anything else, even another copy's later work, it's left alone, and the run ends as after any failed save, with your work in a rescue file.
+
 To try it, press `n`, type a name and press Enter, which copies the first stack. Press `f` and Enter: the perovskite is thinned to 291 nm, the current rises from 15.618 to 19.601 mA/cm², and the power from 25.301 to 31.754 mW/cm². Press Tab twice to compare the two, and `s` to save the comparison.
 
 The offer from `f` also has the match rounded to two significant digits, here 290 nm, and `r` takes that. If the match is round already, or if its group would deliver less at the rounded thickness than it does now, the offer says so instead.
@@ -102,5 +104,6 @@ These are only tested:
 - That workbooks and comparisons from before there were voltages are still recognized. That the saved workbook reads back the same, and survives a failing disk, a kill or a power cut during a save, and a second copy of the program.
 - That `s` replaces only an empty file or one that starts with a comparison's headings, and never takes the workbook's place, even through a link.
 - That work that can't be saved reaches a rescue file in time, and that this replaces nothing that the run didn't write.
+- That a run which has saved a change exits with 0 only if the workbook's file holds its latest work.
 
 Ranges are checked as a number is typed or a file is read. Indexes and overflow are checked at run time where they aren't proved.

@@ -111,6 +111,6 @@ fn main() -> u8 {
   }
 
   // The user's work is saved however it ended.
-  state.storage.save(state.app.book) catch e { return state.hand_over_work(e) }
+  state.storage.finish(state.app.book) catch e { return state.hand_over_work(e) }
   code
 }

@@ -17,6 +17,7 @@ pub type Storage {
   // What the file may hold if nobody else has changed it. A save that failed may still have landed,
   // so there can be several.
   expected: List<Digest>,
+  has_saved_change: Bool = false,
 }
 
 // If the file is missing, this gives the sample, and the first change creates it.
@@ -45,9 +46,14 @@ pub fn Storage.create(edit self, book: Frozen<Workbook>) {
   @saved = book
 }
 
+// Only a plain file is read, since a pipe could keep the read waiting forever.
+fn Storage.holds_expected(self) -> Bool {
+  io.stat(@path)?.kind == :file and @expected.has(sha256.sha256(io.read(@path)))
+}
+
 // Whether the file is there, isn't a link, and holds what was written to it from here.
 pub fn Storage.is_intact(self) -> Bool {
-  io.stat_no_follow(@path)?.kind == :file and @expected.has(sha256.sha256(io.read(@path)))
+  io.stat_no_follow(@path)?.kind == :file and @holds_expected()
 }
 
 // Fails with `changed`, and leaves the file alone, if someone else has written to it.
@@ -67,5 +73,16 @@ pub fn Storage.save(edit self, book: Frozen<Workbook>) {
     contents
   })
 
-  (@saved, @expected) = (book, [digest])
+  (@saved, @expected, @has_saved_change) = (book, [digest], true)
+}
+
+// The last save of a run. It doesn't trust that a change which was saved is still in the file.
+pub fn Storage.finish(edit self, book: Frozen<Workbook>) {
+  if @has_saved_change {
+    // Reading is enough, even in a folder that can't be written to. If it fails, the save says why.
+    is_kept = @holds_expected() catch io.Error(_) { false }
+    if not is_kept { @saved = none }
+  }
+
+  @save(book)
 }

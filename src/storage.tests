@@ -1,3 +1,4 @@
+import file_details
 import system { FakeDisk }
 import ./flaw { Flaw }
 import ./helpers { DrawnLayers, lit_by, stack_of }
@@ -34,6 +35,31 @@ test "what another copy has saved is never replaced, even after a save that fail
   }
 
   expect open("lab.json").1 == lit_by(3)
+}
+
+test "a last save only reads a file that has the work already, even through a link" {
+  if each(false, true) { file_details.make_symlink("real.json", "lab.json") }
+  var storage = open("lab.json").0
+  storage.save(lit_by(1))
+  Fs.failing_changes = List.filled_by(100, at => at)
+  expect storage.finish(lit_by(1)) succeeds
+}
+
+test "a last save succeeds only if the file has the work, however the disk fails" {
+  var storage = open("lab.json").0
+  storage.save(lit_by(1))
+  is_replaced = each(false, true)
+  if is_replaced { io.save("lab.json", "mine") } else { io.remove("lab.json") }
+  var has_failed = false
+  simulate(() => {
+    storage.finish(lit_by(1)) catch io.Error(_) { has_failed = true }
+  })
+
+  if is_replaced {
+    expect has_failed and io.read_text("lab.json") == "mine"
+  } else {
+    expect has_failed or open("lab.json").1 == lit_by(1)
+  }
 }
 
 // There are few workbooks, so that two copies often come to the same one.
