@@ -1,6 +1,6 @@
 import file_details
 import system { FakeDisk }
-import ./helpers { absorber }
+import ./helpers { DrawnLayers, absorber, stack_of }
 import ./sample
 import ./workbook { Band }
 
@@ -102,4 +102,99 @@ test "a table with other columns after a comparison's isn't replaced" {
   io.save("lab.csv", extended)
   expect save("lab.csv", sample.book(), "lab.json") fails Taken(:by_other)
   expect io.read_text("lab.csv") == extended
+}
+
+// Saves over a file that holds this, and says whether that replaced it.
+fn is_replaced(contents: [u8]) -> Bool {
+  io.save("lab.csv", contents)
+  save("lab.csv", sample.book(), "lab.json") catch Taken(:by_other) {
+    expect io.read("lab.csv") == contents
+    return false
+  }
+
+  true
+}
+
+// Both the comparison that's saved now, and the one from before there were voltages.
+fn each_comparison() -> List<List<Text>> {
+  width = each(10, 18)
+  ([headings] + cell_rows(sample.book())).map(row => copy row[..width])
+}
+
+table Written | text: Str       | is_number: Bool {
+  empty       | ""              | false
+  word        | "check"         | false
+  lines       | "a, \"b\"\r\n1" | false
+  with_unit   | "1.5 mA"        | false
+  whole       | "0"             | true
+  fraction    | "23.586"        | true
+  exponent    | "1.2E+09"       | true
+}
+
+test "a comparison is replaced just when an added row is blank, or is shaped like a cell's" (
+  at: u8,
+  others: Written,
+  could_give: Written,
+  delivers: Written,
+) {
+  rows = each_comparison()
+  for size in [1, 2, 6, 9, 10, 11, 17, 18, 19] {
+    fields = List.filled_by(size, column => match column {
+      4 => could_give
+      5 => delivers
+      else => others
+    })
+
+    var edited = copy rows
+    edited.insert(1 + at % rows.size, fields.map(field => "{field.text}"))
+    is_like_cell = size == rows[0].size and could_give.is_number and delivers.is_number
+    expect is_replaced(to_csv(edited)) == (is_like_cell or fields.all(field => field == :empty))
+  }
+}
+
+test "a note is never wiped out, wherever it's added and whether or not it's CSV or UTF-8" (
+  at: u8,
+  start: List<u8>,
+) {
+  lines = to_csv(each_comparison()).split_text("\r\n").map(line => "{line}")
+  end = lines[..=at % (lines.size - 1)].join("\r\n")
+  rest = lines[1 + at % (lines.size - 1)..].join("\r\n")
+  note = concat([start.first_items(8), "note"])
+  expect not is_replaced(concat([end, each(",", "\r\n"), note, "\r\n", rest]))
+}
+
+// What has a meaning in CSV, or to a spreadsheet.
+const awkward: List<Text> = [
+  "\"",
+  ",",
+  "\r",
+  "\n",
+  "\t",
+  ";",
+  "=",
+  "+",
+  "-",
+  "@",
+  "'",
+  " ",
+  "\u{feff}",
+  "\u{0}",
+  "1",
+  "é",
+]
+
+test "a comparison that's untouched is replaced, whatever the names in it" (
+  before: List<u8>,
+  middle: Text,
+  after: List<u8>,
+  drawn: DrawnLayers,
+) {
+  name = before.map(at => awkward[at % awkward.size]).join("")
+    + "{middle}x"
+    + after.map(at => awkward[at % awkward.size]).join("")
+  var book = Workbook.new(sample.book().bands, sample.book().materials, [stack_of(drawn)])
+  book.rename_stack(0, name)
+  book.rename_material(drawn[0].material, name)
+  save("lab.csv", book, "lab.json")
+  expect is_replaced(io.read("lab.csv"))
 }
