@@ -19,6 +19,7 @@
 13. No stack delivers more power than one that's marked best.
 14. Once I take either suggestion, the stack has exactly the thickness, currents and power that the offer showed for it, and no other layer has changed thickness.
 15. A run that has saved a change exits with 0 only if the workbook's file holds my latest work.
+16. `s` always replaces a comparison that it saved and nobody has touched, whatever the names in it.
 
 ## Other rules that a user would notice
 - A voltage is from 0 to 5 V, with up to three decimal places, and may be typed with its `V`. A new material has none, and nor does one that's saved without a `"voltage"`. An empty answer to `v` clears it, though to any other question it changes nothing.
@@ -45,5 +46,6 @@
 - The screen and the error name a rescue file only if the last attempt left the work in it.
 - While the offer from `f` is open, "Not saved" takes the place of the page's list of keys, to stay clear of the offer.
 - A file that isn't a valid workbook is refused with the reason, and left alone. It's never repaired. The reason names one fault, with the names, counts or wavelengths that lead to it, and counts materials, stacks and layers from 1. Bad JSON or a number out of range is given by its JSON path, which counts from 0.
-- `s` replaces an earlier comparison, with or without the columns for power, but no other kind of file, and doesn't take the place of a workbook that's yet to be saved, by its name or through links. Those names are compared as they're spelled, even on a disk that ignores case.
+- In a comparison, a row is blank if it has only commas and spaces, as a spreadsheet saves an empty one. A current may be written as `0` or `1.2E+09`, but not with a unit, a space or a comma.
+- `s` replaces an earlier comparison with or without the columns for power, but not one that's no longer valid CSV or UTF-8. It doesn't take the place of a workbook that's yet to be saved, by its name or through links. Those names are compared as they're spelled, even on a disk that ignores case.
 - The comparison page cuts a stack's list of layers short after about six rows, or sooner to leave room for its currents. The CSV has them all.

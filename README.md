@@ -67,6 +67,10 @@ A stack has no power figures if one of its materials has no voltage, or if a cel
 
 The saved comparison has a row for each cell. After the currents and the light come the cell's voltage, the stack's power in and its four parts, its efficiency, and whether it's best.
 
+`s` replaces an earlier comparison only if each row under its headings is blank, or has one field for each heading and a number in both columns of current. Otherwise it leaves the file alone and says so, which keeps a row or a column of notes safe. There are two limits:
+- A field that you edit in place may go unnoticed, and be lost.
+- Workbooks in one folder share `comparison.csv`, and replace each other's, unless each is given its own with `--comparison`.
+
 ## What's proved
 For any workbook and any stack, in every calculation or edit that finishes:
 - In each band, a layer receives just what the one above transmitted, and absorbs or transmits all of it. What the layers absorb and what passes through add up to exactly what came in.
@@ -102,7 +106,7 @@ These are only tested:
 - Which names count as blank, or as the same, and how a file's fault is worded.
 - That each key makes the edit that it should, that a typed value goes to the selected entry, undo and the memory that it takes, and that the screen and the CSV show what was calculated.
 - That workbooks and comparisons from before there were voltages are still recognized. That the saved workbook reads back the same, and survives a failing disk, a kill or a power cut during a save, and a second copy of the program.
-- That `s` replaces only an empty file or one that starts with a comparison's headings, and never takes the workbook's place, even through a link.
+- That `s` replaces only an empty file or a comparison as described above, always replaces one of its own that's untouched, and never takes the workbook's place, even through a link.
 - That work that can't be saved reaches a rescue file in time, and that this replaces nothing that the run didn't write.
 - That a run which has saved a change exits with 0 only if the workbook's file holds its latest work.
 

@@ -24,6 +24,9 @@ const light_headings: List<Text> = [
   "Stack's light passed through",
 ]
 
+// "Could give" and "Group delivers".
+const current_columns = [4, 5]
+
 const headings: List<Text> = light_headings + [
   "Cell's voltage (V)",
   "Stack's power in (mW/cm²)",
@@ -44,8 +47,20 @@ fn to_csv(rows: [List<Text>]) -> Text {
   byte_order_mark + writer.take_text()
 }
 
+// Whether this could be a cell's row, in a comparison with this many headings.
+fn is_cell_row(fields: [Text], width: Size) -> Bool {
+  fields.size == width and current_columns.all(at => fields[at].to_float() is not none)
+}
+
+// Whether it's a comparison with nothing added to it but blank rows.
 fn is_comparison(bytes: [u8]) -> Bool {
-  bytes.starts_with(to_csv([headings])) or bytes.starts_with(to_csv([light_headings]))
+  if not bytes.starts_with(to_csv([headings])) and not bytes.starts_with(to_csv([light_headings])) {
+    return false
+  }
+
+  text = bytes.utf8() else return false
+  rows = csv.rows(text, ',') catch csv.ParseError(_) { return false }
+  rows[1..].all(row => row.all(field => field.is_blank()) or is_cell_row(row, rows[0].size))
 }
 
 fn yes_or_no(answer: Bool) -> Text {
@@ -115,7 +130,7 @@ fn is_workbook_file(path: Path, book_path: Path) -> Bool {
   io.is_within(resolve_link(path), book_target)
 }
 
-// Replaces an earlier comparison, but no other kind of file.
+// Replaces an earlier comparison, but not one that has been added to, or any other kind of file.
 pub fn save(path: Path, book: Workbook, book_path: Path) {
   if is_workbook_file(path, book_path) { fail Taken.by_workbook }
 
