@@ -1,4 +1,4 @@
-import ./driver { after, down, left, right }
+import ./driver { after, down, left, right, up }
 
 const back_to_stack = "\x1b[Z"
 
@@ -7,6 +7,29 @@ test "a spectrum is typed down its column, and reaches the stack" {
   expect page.shows("450 2000 200000 25000 170000 250000 620000")
   page.press(back_to_stack)
   expect page.shows("Light in 10 2000 0 7300")
+}
+
+test "Down accepts a value as one change, and selects the entry below" {
+  var page = after("\t1500{down}5200\r")
+  expect page.shows("350 1500 400000") and page.shows("450 5200 200000")
+  expect page.shows("The light at 550 nm")
+  page.press("u")
+  expect page.shows("350 1500 400000") and page.shows("450 5100 200000")
+}
+
+test "Tab accepts a value and stays on the page, and Up stops at the top" {
+  expect after("\t1500\t5200\r").shows("350 1500 5200 1000000")
+  expect after("\t1500\t5200\r").app.cursor.page == :inputs
+  expect after("\t1500{up}5200\r").shows("350 5200 400000")
+}
+
+test "a refused value stays open, and after a wavelength the move is from its band's new place" {
+  var page = after("\t1,5{down}")
+  expect page.shows("whole number of units") and page.app.book.bands[0].light == 1400
+  page.press("\x1b")
+  page.press("{left}600{down}")
+  expect page.app.book.bands[2].wavelength == 600
+  expect page.app.entry(page.app.cursor.band, page.app.cursor.column) == "650"
 }
 
 test "a new material is filled in, and used for a layer" {
