@@ -142,3 +142,81 @@ fn check_steps(steps: [Step]) {
     expect PlainTable.of(page.app.book.value) == plain
   }
 }
+
+// The keys that accept a value, and how far each then moves.
+table Ending | keys: Str | rows: Int | columns: Int {
+  enter      | "\r"      | 1         | 0
+  down       | "\x1b[B"  | 1         | 0
+  up         | "\x1b[A"  | -1        | 0
+  tab        | "\t"      | 0         | 1
+  shift_tab  | "\x1b[Z"  | 0         | -1
+}
+
+// A number of nanometers will do in any column.
+type Answer = number(Nanometers) | empty | unreadable
+type Answers = List<(Answer, Ending)> where it.size <= 12
+
+test "each value goes to its own entry as one change, whichever key ends it" (
+  answers: Answers,
+  first_row: u8,
+  first_column: u8,
+) {
+  var page = after("\t"), row: Int = first_row % 9, column: Int = first_column % 7
+  page.app.move(bands: row, columns: column - 1)
+  var plain = PlainTable.of(page.app.book.value)
+  var versions: List<PlainTable> = [plain]
+
+  for (answer, ending) in answers {
+    var typed = "", is_refused = false, stays = ending == :enter
+    match answer {
+      :empty => {}
+      :unreadable => (typed, is_refused) = ("1,5", true)
+      :number(number) => {
+        typed = "{number.value}"
+        if column == 0 {
+          is_refused = plain.has_band(number) and plain.rows[row][0] != typed
+          plain.apply(row, column, :move_band(number))
+          if not is_refused {
+            row = plain.rows.find_where(each => each[0] == typed) else panic("it moved")
+          }
+        } else {
+          plain.apply(row, column, :enter(u16(number.value)))
+          stays = false
+        }
+      }
+    }
+
+    if not is_refused and not stays {
+      (row, column) = ((row + ending.rows).clamp(0, 8), (column + ending.columns).clamp(0, 6))
+    }
+
+    page.press("\r{typed}{ending.keys}")
+    expect PlainTable.of(page.app.book.value) == plain
+    expect (page.app.cursor.page, page.app.cursor.band, page.app.cursor.column)
+      == (:inputs, row, column)
+    if is_refused {
+      expect page.app.dialog is some(:prompt(open))
+        and open.typed == typed
+        and not open.problem.is_empty()
+      page.press("\x1b")
+    }
+
+    expect page.app.dialog is none
+    if versions.last() != plain { versions.push(plain) }
+  }
+
+  for version in reverse versions {
+    expect PlainTable.of(page.app.book.value) == version
+    page.press("u")
+  }
+}
+
+test "Down, Up and Tab do nothing to any other question" {
+  opening = each("t", "n", "r", "\ta", "\tn", "\t{driver.right}r", "\t{driver.right}v")
+  (page, untouched) = (after("{opening}2{each(Ending.all[1..]).keys}"), after("{opening}2"))
+  expect page.screen == untouched.screen and page.app.book == untouched.app.book
+}
+
+test "Left and Right move within a value" {
+  expect after("\t15{driver.left}0{driver.right}7\r").app.book.bands[0].light == 1057
+}
