@@ -23,6 +23,7 @@
 
 ## Other rules that a user would notice
 - A voltage is from 0 to 5 V, with up to three decimal places, and may be typed with its `V`. A new material has none, and nor does one that's saved without a `"voltage"`. An empty answer to `v` clears it, though to any other question it changes nothing.
+- While a value of the table is being typed, ↓, ↑, Tab and Shift-Tab accept it as one change, and stop at the table's edges. An empty answer changes nothing, and moves, though after Enter it doesn't. A refused one stays open with its reason, and nothing moves. These keys do nothing to any other question, which includes `v`.
 - A cell has no voltage if one of its layers' materials has none.
 - A stack with no power figures has all five powers and its efficiency empty in the saved comparison, even the power in. A cell's voltage is still given, if it has one. With no light, the saved efficiency is empty.
 - The offer from `f` gives the power at each of its thicknesses, or for each the reason that there's none. It matches currents, so the power can fall.

@@ -45,6 +45,7 @@ The offer from `f` also has the match rounded to two significant digits, here 29
 | | `m` `a` `d` | Change its material, add a layer below it, or delete it |
 | | `[` `]` `n` `r` | Go to another stack, or copy or rename this one |
 | Light and materials | Arrows, then a digit or Enter | Type a value. Enter goes on to the next band, or after a wavelength stays with its band |
+| | ↓ ↑ Tab Shift-Tab, while typing a value | Accept it, and select the entry below, above, to the right or to the left. After a wavelength, that's from where its band now is |
 | | `v` | Type the selected material's voltage, or leave it empty to clear it |
 | | `a` `d` | Add or delete a band |
 | | `n` `r` `x` | Add, rename or delete a material |
@@ -104,7 +105,7 @@ These are only tested:
 - That the stack and the selection stay as they are while an offer is open.
 - That the power in an offer is the one that Stack shows once it's taken, and that the whole offer fits at 80 by 24.
 - Which names count as blank, or as the same, and how a file's fault is worded.
-- That each key makes the edit that it should, that a typed value goes to the selected entry, undo and the memory that it takes, and that the screen and the CSV show what was calculated.
+- That each key makes the edit that it should, that a typed value goes to the selected entry and the selection then moves as it should, undo and the memory that it takes, and that the screen and the CSV show what was calculated.
 - That workbooks and comparisons from before there were voltages are still recognized. That the saved workbook reads back the same, and survives a failing disk, a kill or a power cut during a save, and a second copy of the program.
 - That `s` replaces only an empty file or a comparison as described above, always replaces one of its own that's untouched, and never takes the workbook's place, even through a link.
 - That work that can't be saved reaches a rescue file in time, and that this replaces nothing that the run didn't write.

@@ -47,7 +47,17 @@ fn prompt_dialog(edit app: App, take prompt: Prompt) {
     is_entered =
       ui.text_input("answer", edit prompt.typed, placeholder: app.present_answer(prompt.question))
     if not prompt.problem.is_empty() { ui.text(prompt.problem, style: Style { color: :red }) }
-    if is_entered { app.answer(prompt) } else { app.dialog = :prompt(prompt) }
+    app.dialog = :prompt(prompt)
+    if prompt.question == :entry {
+      if is_entered { app.answer_entry(prompt, :onward) }
+      if ui.is_pressed(:up) { app.answer_entry(prompt, :up) }
+      if ui.is_pressed(:down) { app.answer_entry(prompt, :down) }
+      if ui.is_pressed(:tab) { app.answer_entry(prompt, :right) }
+      if ui.is_pressed(:tab, mods: :shift) { app.answer_entry(prompt, :left) }
+    } else if is_entered {
+      app.answer(prompt)
+    }
+
     footer(edit app, "accepts")
   })
 }

@@ -21,19 +21,38 @@ pub fn App.entry(self, band: Size, column: Size) -> Text {
   }
 }
 
-// The cursor goes on to the next band, so that a whole column can be typed in one go.
+// The cursor stays with the entry, whose band a new wavelength may move.
 fn App.set_entry(edit self, typed: Str) {
   band = @cursor.band
-  var next = band + 1
+  var moved_to = band
   match field_in(@cursor.column) {
     :wavelength =>
-      @change((edit book) => next = book.set_wavelength(band, units.read_wavelength(typed)))
+      @change((edit book) => moved_to = book.set_wavelength(band, units.read_wavelength(typed)))
     :light => @change((edit book) => book.set_light(band, units.read_light(typed)))
     :absorption(material) =>
       @change((edit book) => book.set_absorption(material, band, units.read_absorption(typed)))
   }
 
-  @move(bands: next - band)
+  @move(bands: moved_to - band)
+}
+
+// Where to go once an entry is answered. `onward` lets a whole column be typed in one go: it's the
+// next band, except after a wavelength or a blank answer.
+pub type Direction = onward | up | down | left | right
+
+// Nothing moves if the answer is refused.
+pub fn App.answer_entry(edit self, prompt: Prompt, direction: Direction) {
+  @answer(prompt)
+  if @dialog is not none { return }
+  match direction {
+    :onward => if field_in(@cursor.column) != :wavelength and not prompt.trimmed().is_empty() {
+      @move(bands: 1)
+    }
+    :up => @move(bands: -1)
+    :down => @move(bands: 1)
+    :left => @move(columns: -1)
+    :right => @move(columns: 1)
+  }
 }
 
 fn App.add_band(edit self, typed: Str) {

@@ -15,6 +15,8 @@ pub type Question =
 // `problem` says why the last answer was refused.
 pub data Prompt { question: Question, typed: Text = "", problem: Text = "" }
 
+fn Prompt.trimmed(self) -> Str { unicode.trim(@typed) }
+
 pub type MaterialUse = new_layer | selected_layer
 pub data Picker { purpose: MaterialUse, material: Size }
 
@@ -48,7 +50,7 @@ pub fn App.answer(edit self, prompt: Prompt) {
   }
 
   @dialog = none
-  typed = unicode.trim(prompt.typed)
+  typed = prompt.trimmed()
   if typed.is_empty() and prompt.question is not :voltage(_) { return }
   @apply_answer(prompt.question, typed) catch e {
     problem = match e {
