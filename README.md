@@ -54,6 +54,8 @@ The offer from `f` also has the match rounded to two significant digits, here 29
 ## The model
 Light is counted in whole units of photon flux, and each unit that's absorbed gives 1 µA/cm². A layer transmits exp(−coefficient × thickness) of each band, rounded to the nearest unit, and absorbs the rest. Nothing is reflected.
 
+**Rounding to whole units limits how dim a band can be.** Each layer can be off by half a unit in each band, and many dim bands add that up. With 2,000 bands of 30 units and 1,000 per cm, a cell of ten 100 nm layers gives 0.000 mA/cm² and one layer of 1 µm gives 6.000, where unrounded both would give 5.710. Fewer, wider bands help, since each then has more units. Stack warns when the current that a cell could give differs from its unrounded current by more than 0.1 mA/cm², and by more than 2% of the unrounded one. It names the topmost such cell, and changes no figure.
+
 Light is *used* if it becomes delivered current, and *held back* if a cell absorbs it but a weaker cell in series is in the way. The share of the light that's used isn't an efficiency: germanium alone uses all of it, and delivers 13.9% of its power.
 
 Each material may have a working voltage, and a cell has the lowest of its layers'. **A fixed voltage is a simplification.** A real cell's voltage changes with the light, the temperature and the current that's drawn.
@@ -100,6 +102,7 @@ Taking the match never lowers its own group's current. That's proved on the same
 
 These are only tested:
 - That the share a layer transmits is the exponential above, to a millionth of a unit of light. Rounding that light to the nearest unit is proved.
+- Which cell Stack's warning about rounding names, its unrounded current, and that it fits at 80 by 24.
 - The totals of light used and held back.
 - How powers and shares are rounded, and that a key is answered within a second with 2,000 bands and twenty stacks of forty layers.
 - That the stack and the selection stay as they are while an offer is open.

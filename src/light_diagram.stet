@@ -8,13 +8,11 @@ import ./units
 
 const label_width = 24
 
-// The rows that aren't a layer or a beam.
-const caption_rows = 4
-
 // The bands `first..end` are in view, each `width` columns wide after a space.
 type Grid { first: Size, end: Size, width: Size, beam_rows: Size }
 
-fn grid_for(app: App, columns: Size, rows: Size) -> Grid {
+// `rows` is the room for layers and beams.
+fn grid_for(app: App, columns: Size, rows: Int) -> Grid {
   room = columns - label_width
   widest = app.book.bands.map(band => band.light).max() else panic("there's a band")
 
@@ -23,7 +21,7 @@ fn grid_for(app: App, columns: Size, rows: Size) -> Grid {
   width = max(max(roomy, 5), "{widest}".size | 1)
   (first, end) = paint.window(app.book.bands.size, app.cursor.band, room / (width + 1))
   layers = app.stack().layers.size
-  Grid { first, end, width, beam_rows: ((rows - caption_rows - layers) / (layers + 1)).clamp(1, 3) }
+  Grid { first, end, width, beam_rows: ((rows - layers) / (layers + 1)).clamp(1, 3) }
 }
 
 fn Grid.row(self, take label: Run, cell: fn(Size) -> Run) {
@@ -77,23 +75,31 @@ fn Grid.slab(self, app: App, analysis: Analysis, at: Size) {
   })
 }
 
-fn followed_band(app: App, analysis: Analysis) {
+fn followed_band(app: App, analysis: Analysis) -> Text {
   passage = analysis.paths[app.cursor.band][app.cursor.layer]
   place = "{app.book.bands[app.cursor.band].wavelength} nm in layer {app.cursor.layer + 1} of {app.stack().layers.size}"
-  ui.text(
-    "{place}: {passage.incoming} in = {passage.absorbed} absorbed + {passage.transmitted} transmitted",
-    style: muted,
-  )
+  "{place}: {passage.incoming} in = {passage.absorbed} absorbed + {passage.transmitted} transmitted"
+}
+
+// The rows that aren't a layer or a beam.
+fn caption_rows(app: App, analysis: Analysis, columns: Size) -> Int {
+  3 + paint.rows_for(followed_band(app, analysis), columns)
+}
+
+// Enough for one layer, and the beams above and below it.
+pub fn least_rows(app: App, analysis: Analysis, columns: Size) -> Int {
+  caption_rows(app, analysis, columns) + 3
 }
 
 // It fits itself to `rows`, by scrolling the layers if it has to.
-pub fn show(app: App, analysis: Analysis, columns: Size, rows: Size) {
-  grid = grid_for(app, columns, rows)
+pub fn show(app: App, analysis: Analysis, columns: Size, rows: Int) {
+  picture_rows = rows - caption_rows(app, analysis, columns)
+  grid = grid_for(app, columns, picture_rows)
   grid.wavelengths(app)
   grid.numbers("Light in", band => app.book.bands[band].light)
 
   count = app.stack().layers.size
-  room = (rows - caption_rows - grid.beam_rows) / (1 + grid.beam_rows)
+  room = (picture_rows - grid.beam_rows) / (1 + grid.beam_rows)
   (first, end) = paint.window(count, app.cursor.layer, room)
   above = if first > 0 { "   ↑ {first} more above" } else { "" }
   grid.beams(app, above, band => analysis.paths[band][first].incoming)
@@ -109,5 +115,5 @@ pub fn show(app: App, analysis: Analysis, columns: Size, rows: Size) {
   }
 
   grid.numbers("Passed through", band => analysis.escaped(band))
-  followed_band(app, analysis)
+  ui.text(followed_band(app, analysis), style: muted)
 }

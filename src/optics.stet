@@ -21,11 +21,16 @@ pub type Transmittance = Int where 0 <= it <= transparent
 // What became of the light that reached one layer.
 pub data Passage { incoming: Light, absorbed: Light, transmitted: Light }
 
-// The Beer-Lambert law. This is the model's only use of floats, and light itself is never one.
-pub fn transmittance(absorption: Absorption, thickness: Thickness) -> Transmittance {
+// The share of a band that a layer lets through, from 0 to 1.
+pub fn beer_lambert(absorption: Absorption, thickness: Thickness) -> F64 {
   per_cm = F64(absorption.units) / 1e3
   centimeters = F64(thickness) / 1e7
-  share = (-per_cm * centimeters).exp()
+  (-per_cm * centimeters).exp()
+}
+
+// The same as a whole number, so that the light that's counted is never a float.
+pub fn transmittance(absorption: Absorption, thickness: Thickness) -> Transmittance {
+  share = beer_lambert(absorption, thickness)
   (share * F64(transparent)).round().to_int(0, transparent) else panic("a share is from 0 to 1")
 }
 

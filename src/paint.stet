@@ -38,6 +38,9 @@ pub fn centered(text: Str, width: Size) -> Text {
   fitted(" ".repeat(max(width - tui.display_width(text), 0) / 2) + text, width)
 }
 
+// How many rows `ui.text` wraps this into.
+pub fn rows_for(text: Str, columns: Size) -> Size { tui.wrap([run(text)], columns).size }
+
 // A ray that's as wide as its share of an odd `width`. Any light at all leaves a thread.
 pub fn beam(light: Int, full: Int, width: Size) -> Text {
   if light == 0 { return centered("", width) }

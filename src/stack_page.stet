@@ -1,20 +1,27 @@
 // The page that shows one stack, and its keys.
 import extra/term_ui as ui
+import extra/tui { Style }
 import ./analysis { analyze }
 import ./app { App }
 import ./currents_chart
 import ./light_diagram
+import ./paint
+import ./unrounded
+import ./wording
 
 pub fn show(app: App, columns: Size, rows: Size) {
   results = analyze(app.book.value, app.stack())
-  cell_rows = min(results.circuit.cells.size, max(rows / 5, 1))
-  light_diagram.show(
-    app,
-    results,
-    columns,
-    max(rows - 1 - cell_rows - currents_chart.caption_rows, 0),
-  )
+  skew = unrounded.topmost_skew(app.book.value, app.stack(), results.circuit)
+  warning = skew.map(found => wording.rounding_warning(found))
+  warning_rows = if warning is some(text) { paint.rows_for(text, columns) } else { 0 }
+
+  // The diagram and the cells' bars share what's left.
+  room = rows - 1 - warning_rows - currents_chart.caption_rows
+  spare = room - light_diagram.least_rows(app, results, columns)
+  cell_rows = min(rows / 5, spare).clamp(1, results.circuit.cells.size)
+  light_diagram.show(app, results, columns, room - cell_rows)
   ui.separator()
+  if warning is some(text) { ui.text(text, style: Style { color: :yellow }) }
   currents_chart.show(app, results, columns, cell_rows)
 }
 

@@ -5,6 +5,7 @@ import ./circuit { Cell, Circuit, Group }
 import ./power { NoPower, Power }
 import ./stack { Stack }
 import ./units { cell_name, percent }
+import ./unrounded { Skew }
 import ./workbook { Workbook }
 
 pub fn materials(book: Workbook, stack: Stack, cell: Cell) -> Text {
@@ -57,6 +58,11 @@ pub fn verdict(circuit: Circuit, group: Group) -> Text {
     [weakest] => "Cell {weakest} holds {cells} back to {current}."
     tied => "Cells {tied.join(", ")} hold {cells} back to {current}."
   }
+}
+
+pub fn rounding_warning(skew: Skew) -> Text {
+  "Rounding to whole units skews cell {cell_name(skew.cell)}: "
+    + "it would give {(skew.unrounded / 1000.0).to_fixed(3)} mA/cm² unrounded."
 }
 
 pub fn budget(light: Budget) -> Text {
