@@ -1,4 +1,4 @@
-import ./driver { Driver, after, down, left, on_layer, opened, silicon_at, up }
+import ./driver { Driver, after, down, left, on_layer, opened, right, silicon_at, up }
 import ./helpers { DrawnLayers, absorber, stack_of }
 import ./stack { Joint, Layer }
 import ./workbook { Band }
@@ -136,4 +136,26 @@ test "forty separate cells show their power and every current" {
   var page = on_layer(Stack.new("Tall", film, List.filled(39, (Joint.separate, film))), 0)
   page.press("\t\t")
   expect page.shows("Power lost:") and page.shows("from AN")
+}
+
+test "a long name's layers make room for all of a tall stack's currents" {
+  name = "Cs0.05(FA0.83MA0.17)0.95Pb(I0.83Br0.17)3"
+  var page = after("\t{right}r{name}\r\t\t{"a\r".repeat(22)}{up.repeat(22)}{"w{down}".repeat(23)}")
+  expect not page.shows("Rounding")
+  page.press("\t\t")
+  expect page.screen.count("from") == 24 and page.ends_currents_with("11.904 mA/cm² from X")
+}
+
+test "twenty series pairs show their last current whole" {
+  film = Layer { material: 4, thickness: 10 }
+  below = List.filled_by(39, at => (if at % 2 == 0 { Joint.series } else { :separate }, film))
+  var page = on_layer(Stack.new("Pairs", film, below), 0)
+  expect not page.shows("Rounding")
+  page.press("\t\t")
+  expect page.ends_currents_with("0.250 mA/cm² from AM-AN, held back by AN")
+}
+
+// The text may be wrapped anywhere.
+fn Driver.ends_currents_with(self, text: Str) -> Bool {
+  @screen.words().list().join(" ").contains("{text} ")
 }
