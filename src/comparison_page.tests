@@ -1,5 +1,6 @@
 import ./driver { Driver, after, down, left, on_layer, opened, right, silicon_at, up }
 import ./helpers { DrawnLayers, absorber, stack_of }
+import ./sample
 import ./stack { Joint, Layer }
 import ./workbook { Band }
 
@@ -158,4 +159,71 @@ test "twenty series pairs show their last current whole" {
 // The text may be wrapped anywhere.
 fn Driver.ends_currents_with(self, text: Str) -> Bool {
   @screen.words().list().join(" ").contains("{text} ")
+}
+
+// A name is a few words of any length, with whatever might end a row or stretch one between them.
+table Gap         | text: Str {
+  space           | " "
+  line_feed       | "\n"
+  carriage_return | "\r"
+  line_separator  | "\u{2028}"
+  tab             | "\t"
+  wide            | "光"
+}
+
+type Words = List<(u8, Gap)> where it.size <= 3
+
+fn name_of(words: Words) -> Text {
+  words.map(((letters, gap)) => "{"x".repeat(letters % 90)}{gap.text}").join("") + "x"
+}
+
+fn repeated(pattern: DrawnLayers, count: LayerCount) -> Stack {
+  joined = List.filled_by(count, at => {
+    drawn = pattern[at % pattern.size]
+    (drawn.joint, Layer { material: drawn.material, thickness: drawn.thickness })
+  })
+
+  Stack.new("Tall", joined[0].1, joined[1..])
+}
+
+type Columns = Int where 16 <= it <= 160
+type LayerCount = Int where 1 <= it <= 60
+
+test "layers take one to six rows, and give up all but one before a current is cut" (
+  material_name: Words,
+  stack_name: Words,
+  pattern: DrawnLayers,
+  count: LayerCount,
+  columns: Columns,
+  has_voltage: Bool,
+) {
+  stack = repeated(pattern, count)
+  var book = sample.book()
+  book.rename_stack(0, stack.name)
+  book.set_stack(0, stack)
+  book.rename_stack(0, name_of(stack_name))
+  book.rename_material(pattern[0].material, name_of(material_name))
+  if not has_voltage { book.set_voltage(pattern[0].material, none) }
+
+  // Every height is tried, since it's an exact fit that's apt to go wrong.
+  currents = wording.deliveries(analyze(book, stack).circuit)
+  for rows in 0..=40 {
+    opened(book, "\t\t", size: (columns, rows)).check_room(currents, columns)
+  }
+}
+
+fn Driver.check_room(self, currents: Str, columns: Size) {
+  lines = @screen.lines().map(line => line.trim())
+  first_layer = lines.find_where(line => line.starts_with("A:")) else return
+
+  // Above the keys is the row for a notice. The margins and the indent take four columns.
+  end = (lines.find_where(line => line.starts_with("↑↓")) else panic("the keys are listed")) - 1
+  needed = wrapping.at_spaces(currents, F64(columns - 4), word => F64(word.char_count()))
+  first_current = lines.find_where(line => line.starts_with("Delivers")) else end
+  if end - first_layer > needed.size {
+    expect 1 <= first_current - first_layer <= 6
+    expect lines[first_current..].first_items(needed.size).join("\n") == needed.join("\n")
+  } else {
+    expect first_current - first_layer == 1
+  }
 }

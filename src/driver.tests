@@ -26,8 +26,8 @@ pub fn on_layer(stack: Stack, layer: Size) -> Driver {
 }
 
 // Types into a program that has just opened this workbook.
-pub fn opened(book: Workbook, keys: Str) -> Driver {
-  var driver = Driver { app: App.new(book), session: ui.Session.new((80, 24)) }
+pub fn opened(book: Workbook, keys: Str, size: (Int, Int) = (80, 24)) -> Driver {
+  var driver = Driver { app: App.new(book), session: ui.Session.new(size) }
   driver.press(keys)
   driver
 }
