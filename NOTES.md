@@ -51,4 +51,4 @@
 - A file that isn't a valid workbook is refused with the reason, and left alone. It's never repaired. The reason names one fault, with the names, counts or wavelengths that lead to it, and counts materials, stacks and layers from 1. Bad JSON or a number out of range is given by its JSON path, which counts from 0.
 - In a comparison, a row is blank if it has only commas and spaces, as a spreadsheet saves an empty one. A current may be written as `0` or `1.2E+09`, but not with a unit, a space or a comma.
 - `s` replaces an earlier comparison with or without the columns for power, but not one that's no longer valid CSV or UTF-8. It doesn't take the place of a workbook that's yet to be saved, by its name or through links. Those names are compared as they're spelled, even on a disk that ignores case.
-- The comparison page cuts a stack's list of layers short after about six rows, or sooner to leave room for its currents. The CSV has them all.
+- On Comparison, a stack's list of layers never takes more than six rows, and gives up all but one before any of its currents is cut, whatever the names and the screen's size. The CSV has them all.

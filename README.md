@@ -105,6 +105,7 @@ These are only tested:
 - Which cell Stack's warning about rounding names, its unrounded current, and that it fits at 80 by 24.
 - The totals of light used and held back.
 - How powers and shares are rounded, and that a key is answered within a second with 2,000 bands and twenty stacks of forty layers.
+- That on Comparison a stack's layers give up their rows before any of its currents is cut.
 - That the stack and the selection stay as they are while an offer is open.
 - That the power in an offer is the one that Stack shows once it's taken, and that the whole offer fits at 80 by 24.
 - Which names count as blank, or as the same, and how a file's fault is worded.

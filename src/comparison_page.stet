@@ -30,9 +30,15 @@ type Entry {
 }
 
 fn wrapped(text: Str, columns: Size) -> List<Text> {
-  wrapping
-    .at_spaces(text, F64(columns - indent.size), word => F64(tui.display_width(word)))
-    .map(row => indent + row)
+  wrapping.at_spaces(text, F64(columns - indent.size), word => F64(tui.display_width(word)))
+}
+
+// At most this many rows. The last has all that's left, and is cut short as it's drawn.
+fn cut_to(take rows: List<Text>, count: Size) -> List<Text> {
+  require count > 0
+
+  if rows.size <= count { return rows }
+  rows[..count - 1] + [rows[count - 1..].join(" ")]
 }
 
 fn power_rows(book: Workbook, stack: Stack, results: Analysis) -> List<Text> {
@@ -49,17 +55,18 @@ fn Entry.new(app: App, at: Size, columns: Size, rows: Int) -> Entry {
   layout = wording.layout(app.book.value, stack, results.circuit)
   deliveries = wrapped(wording.deliveries(results.circuit), columns)
 
-  // The name takes a row, and wrapping the layers can take an extra one.
-  room = (rows - 2 - figures.size - deliveries.size).clamp(1, layout_rows)
+  // The layers get what the name, the power and the currents leave.
+  room = (rows - 1 - figures.size - deliveries.size).clamp(1, layout_rows)
   Entry {
     at,
     light: results.budget(),
     power: figures,
-    layout: wrapped(tui.truncate(layout, room * columns), columns),
+    layout: cut_to(wrapped(layout, columns), room),
     deliveries,
   }
 }
 
+// This counts a blank row, to part it from the next.
 fn Entry.rows(self) -> Int { 2 + @power.size + @layout.size + @deliveries.size }
 
 fn Entry.show(self, app: App, is_best: Bool, bar_width: Size) {
@@ -72,11 +79,10 @@ fn Entry.show(self, app: App, is_best: Bool, bar_width: Size) {
 
   ui.styled_text(name + bar + [run(shares(parts))], wraps: false)
   mark = run(if is_best { "  ◀ best" } else { "" }, Style { color: :green, bold: true })
-  ui.styled_text([run(@power[0]), mark], wraps: false)
-  for row in @power[1..] { ui.label(row) }
-  for row in @layout { ui.label(row, style: muted) }
-  for row in @deliveries { ui.label(row) }
-  ui.label("")
+  ui.styled_text([run(indent + @power[0]), mark], wraps: false)
+  for row in @power[1..] { ui.label(indent + row) }
+  for row in @layout { ui.label(indent + row, style: muted) }
+  for row in @deliveries { ui.label(indent + row) }
 }
 
 // As many whole entries as fit, around the selected one.
@@ -107,7 +113,9 @@ pub fn show(edit app: App, columns: Size, rows: Size) {
     style: strong,
   )
 
-  for entry in entries_in_view(app, columns, rows - 2) {
+  // A blank row after the last entry could overflow, and an ellipsis would then cover a current.
+  for position, entry in entries_in_view(app, columns, rows - 2) {
+    if position > 0 { ui.label("") }
     entry.show(app, best.has(entry.at), bar_width)
   }
 }
