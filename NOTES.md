@@ -1,7 +1,7 @@
 # Notes
 
 ## Open questions
-- Should a rounded thickness be suggested when it would lower the group's current? The ticket doesn't say, and rule 4 forbids it, so it isn't, and the offer says why. With Series tandem's perovskite at 291 nm already, 290 nm would take 19.601 mA/cm² down to 19.580, so `r` does nothing there. `t` can still set it.
+- Should ↓, ↑ and Tab accept a voltage too? It's drawn in the table, but can't be selected, and an empty answer clears it. So `v` counts among the other questions, where those keys do nothing: `0.6`, ↓, `2` and Enter give 0.62 V.
 
 ## Rules that must always hold
 1. No light appears or vanishes: in every band, what is absorbed and what is transmitted add up to exactly what came in, in whole units.
@@ -24,7 +24,7 @@
 
 ## Other rules that a user would notice
 - A voltage is from 0 to 5 V, with up to three decimal places, and may be typed with its `V`. A new material has none, and nor does one that's saved without a `"voltage"`. An empty answer to `v` clears it, though to any other question it changes nothing.
-- While a value of the table is being typed, ↓, ↑, Tab and Shift-Tab accept it as one change, and stop at the table's edges. An empty answer changes nothing, and moves, though after Enter it doesn't. A refused one stays open with its reason, and nothing moves. These keys do nothing to any other question, which includes `v`.
+- While a value of the table is being typed, ↓, ↑, Tab and Shift-Tab accept it as one change, and stop at the table's edges. An empty answer changes nothing, and moves, though after Enter it doesn't. A refused one stays open with its reason, and nothing moves. These keys do nothing to any other question.
 - A cell has no voltage if one of its layers' materials has none.
 - A stack with no power figures has all five powers and its efficiency empty in the saved comparison, even the power in. A cell's voltage is still given, if it has one. With no light, the saved efficiency is empty.
 - The offer from `f` gives the power at each of its thicknesses, or for each the reason that there's none. It matches currents, so the power can fall.
