@@ -2,7 +2,9 @@
 """Takes a large workbook, with the most light allowed, through each page of the built program."""
 import csv
 import json
+import os
 import signal
+import time
 
 from support import BANDS, LIGHT, Program, write_workbook
 
@@ -19,6 +21,11 @@ def time_keys(program, keys):
 def top_thickness(path):
     with open(path) as file:
         return json.load(file)["stacks"][0]["layers"][0]["thickness"]
+
+
+def first_lights(path):
+    with open(path) as file:
+        return [band["light"] for band in json.load(file)["bands"][:2]]
 
 
 signal.alarm(60)
@@ -50,3 +57,14 @@ program = Program("clear.json")
 time_keys(program, ["f", "r"])
 program.quit()
 assert top_thickness("clear.json") == 500
+
+# Type into the table, replace the large comparison, and have the workbook saved again at the end.
+program = Program("large.json", "--comparison", "large.csv")
+time_keys(program, ["\t", "7", DOWN, "8", "\t", "s"])
+while first_lights("large.json") != [7, 8]:
+    time.sleep(0.1)
+os.remove("large.json")
+program.quit()
+assert first_lights("large.json") == [7, 8]
+with open("large.csv", encoding="utf-8-sig") as file:
+    assert sum(map(int, list(csv.reader(file))[1][7:10])) == (BANDS - 2) * LIGHT + 7 + 8
