@@ -70,8 +70,8 @@ A stack has no power figures if one of its materials has no voltage, or if a cel
 
 The saved comparison has a row for each cell. After the currents and the light come the cell's voltage, the stack's power in and its four parts, its efficiency, and whether it's best.
 
-`s` replaces an earlier comparison only if each row under its headings is blank, or has one field for each heading and a number in both columns of current. Otherwise it leaves the file alone and says so, which keeps a row or a column of notes safe. There are two limits:
-- A field that you edit in place may go unnoticed, and be lost.
+`s` replaces an earlier comparison only if each row under its headings is blank, or has one field for each heading and a number in both columns of current. Otherwise it leaves the file alone and says so. There are two limits:
+- A field that you edit in place may go unnoticed, and be lost. So may a row that you add with a cell's shape, such as one that totals both currents.
 - Workbooks in one folder share `comparison.csv`, and replace each other's, unless each is given its own with `--comparison`.
 
 ## What's proved
