@@ -30,7 +30,7 @@
 - The offer from `f` gives the power at each of its thicknesses, or for each the reason that there's none. It matches currents, so the power can fall.
 - The rounded suggestion is the matched thickness to two significant digits, halves up. There's none if that's the matched thickness itself, or if the group would deliver less there than it does now. If it's the thickness that the layer has, it's still offered, and taking it leaves nothing to undo.
 - On screen, power has three decimal places and every share has one, whether it's of light or of power. Each is rounded by itself, halves up, so the shares can come to 99.9% or 100.1%. The best stacks are chosen by exact power, so two that look equal may not both be marked.
-- The warning about rounding is only on Stack, and is about the stack that's shown. Its limits are tested on the exact unrounded current, which is then shown with three decimal places.
+- The warning about rounding is only on Stack, and is about the stack that's shown. Its limits apply to the exact unrounded current, and not to the three decimal places that are shown.
 - A cell is a run of neighboring layers, and a series group is a run of neighboring cells. Every layer is in a cell.
 - All the stacks in a workbook share its spectrum and materials, so a comparison is always under one light.
 - A thickness is a whole number of nanometers up to 10 mm. A band has up to a billion units, and a coefficient is up to 10,000,000 per cm, with three decimal places. A number with a comma is refused, since it could be read two ways.
