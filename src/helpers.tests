@@ -30,3 +30,34 @@ pub fn absorber(bands: [Band], voltage: Voltage) -> Workbook {
 
   Workbook.new(bands, [black], [Stack.new("Absorber", Layer { material: 0, thickness: 1000 })])
 }
+
+// The sample, as it was saved before there were voltages.
+pub const old_workbook = """
+  \{"bands":[
+    \{"wavelength":350,"light":1400},\{"wavelength":450,"light":5100},
+    \{"wavelength":550,"light":6700},\{"wavelength":650,"light":7300},
+    \{"wavelength":750,"light":6800},\{"wavelength":850,"light":6400},
+    \{"wavelength":950,"light":4400},\{"wavelength":1050,"light":5400},
+    \{"wavelength":1450,"light":16000}
+  ],"materials":[
+    \{"name":"Perovskite","absorption":[400000,200000,80000,35000,15000,0,0,0,0]},
+    \{"name":"Silicon","absorption":[1000000,25000,6400,2800,1300,540,160,16,0]},
+    \{"name":"GaInP","absorption":[700000,170000,60000,15000,0,0,0,0,0]},
+    \{"name":"GaAs","absorption":[700000,250000,70000,35000,17000,7000,0,0,0]},
+    \{"name":"Germanium","absorption":[950000,620000,500000,130000,60000,40000,25000,16000,5000]}
+  ],"stacks":[
+    \{"name":"Series tandem","layers":[
+      \{"material":0,"thickness":600},
+      \{"material":1,"thickness":180000}
+    ],"joints":["series"]},
+    \{"name":"Separate tandem","layers":[
+      \{"material":0,"thickness":600},
+      \{"material":1,"thickness":180000}
+    ],"joints":["separate"]},
+    \{"name":"Triple junction","layers":[
+      \{"material":2,"thickness":900},
+      \{"material":3,"thickness":1000},
+      \{"material":4,"thickness":150000}
+    ],"joints":["series","series"]}
+  ]}
+  """

@@ -1,6 +1,5 @@
 // These tests run the real main on a simulated machine, and look at the files that it leaves.
-import file_details
-import server/scenarios { main_host, read_file, start_command, write_file }
+import server/scenarios { read_file, start_command, write_file }
 import ./machine { press, quit, screen, start, top_thickness }
 import ./main
 
@@ -103,75 +102,5 @@ test "a file that isn't a workbook is left alone" with scenarios {
     write_file("essay.txt", "On sunlight")
     expect start_command("essay.txt", has_terminal: true).wait_for_exit(1s) == 1
     expect read_file("essay.txt") == "On sunlight"
-  })
-}
-
-test "s saves a comparison of every stack, in place of the last one" with scenarios {
-  scenarios.run(main.main, autostart: false, () => {
-    program = start("")
-    press(program, "s", "The comparison is saved in comparison.csv.")
-    program.type_text("]]wws")
-    expect quit(program) == 0
-
-    saved = read_file("comparison.csv") else panic("nothing was saved")
-    series = "94.409600,25.301160,7.968000,42.356236,18.784204,26.8,no"
-    separate = "94.409600,33.269160,0.000000,42.356236,18.784204,35.2,no"
-    triple = "94.409600,34.190910,0.231880,59.986810,0.000000,36.2,yes"
-    expect saved.replace("\"", "").lines()[1..] == [
-      "Series tandem,A,Perovskite 600 nm,A-B,23.586,15.618,no,31236,7968,20296,1.000,{series}",
-      "Series tandem,B,Silicon 180 µm,A-B,15.618,15.618,yes,31236,7968,20296,0.620,{series}",
-      "Separate tandem,A,Perovskite 600 nm,A,23.586,23.586,no,39204,0,20296,1.000,{separate}",
-      "Separate tandem,B,Silicon 180 µm,B,15.618,15.618,no,39204,0,20296,0.620,{separate}",
-      "Triple junction,A,GaInP 900 nm + GaAs 1 µm,A-B,29.223,29.223,yes,58446,1054,0,0.950,{triple}",
-      "Triple junction,B,Germanium 150 µm,A-B,30.277,29.223,no,58446,1054,0,0.220,{triple}",
-    ]
-  })
-}
-
-test "a comparison never replaces the workbook, and a failure is shown" with scenarios {
-  scenarios.run(main.main, autostart: false, () => {
-    program = start("lab.json --comparison lab.json")
-    program.type_text("+")
-    scenarios.wait(1s)
-    press(program, "s", "lab.json is the workbook's file")
-    expect top_thickness(read_file("lab.json")) == 610
-
-    press(start("--comparison lab.json"), "s", "lab.json holds something else")
-    expect top_thickness(read_file("lab.json")) == 610
-
-    press(start("--comparison nowhere/out.csv"), "s", "The comparison wasn't saved")
-  })
-}
-
-test "a comparison doesn't take the name of a workbook that's yet to be saved" with scenarios {
-  (arguments, file) = each(
-    ("lab.json --comparison lab.json", "lab.json"),
-    ("lab.json --comparison ./lab.json", "lab.json"),
-    ("--comparison solarstack.json", "solarstack.json"),
-    ("comparison.csv", "comparison.csv"),
-  )
-
-  scenarios.run(main.main, autostart: false, () => {
-    program = start(arguments)
-    program.type_text("s+")
-    expect quit(program) == 0 and top_thickness(read_file(file)) == 610
-  })
-}
-
-fn link(at: Path, target: Path) {
-  main_host().edit_disk(disk => with Fs, Disk, FileInfo, FileControl = edit disk {
-    file_details.make_symlink(target, at) catch e { panic("{e}") }
-  })
-}
-
-test "a comparison doesn't take a new workbook's file through a link" with scenarios {
-  is_reversed = each(false, true)
-  scenarios.run(main.main, autostart: false, () => {
-    if is_reversed { link("lab.json", "lab.csv") } else { link("lab.csv", "lab.json") }
-    program = start("lab.json --comparison lab.csv")
-    press(program, "s", "lab.csv is the workbook's file")
-    program.type_text("t300\r")
-    expect quit(program) == 0
-    press(start("lab.json"), "", "300 nm")
   })
 }

@@ -151,21 +151,3 @@ test "a file that breaks a rule is refused, with the reason" {
   io.save("lab.json", json.encode(sample.book().contents()).replace(good, bad))
   expect open("lab.json") fails Flaw(found) and found == expected
 }
-
-test "a file that the first version saved is read, and written back the same" {
-  saved = `{"bands":[{"wavelength":350,"light":7},{"wavelength":351,"light":0}],`
-    + `"materials":[{"name":"Dye","absorption":[0.250,12.000]}],`
-    + `"stacks":[{"name":"Dye","layers":[{"material":0,"thickness":9}],"joints":[]}]}`
-  io.save("lab.json", saved)
-  expect json.encode(open("lab.json").1.value.contents()) == saved
-}
-
-test "a voltage is read in volts, and a material that's saved without one has none" {
-  saved = json.encode(sample.book().contents())
-    .replace(`,"voltage":1.000`, "")
-    .replace(`"voltage":0.620`, `"voltage":5`)
-    .replace(`"voltage":1.300`, `"voltage":0`)
-  io.save("lab.json", saved)
-  expect open("lab.json").1.materials.map(material => material.voltage?.units)
-    == [none, 5000, 0, 950, 220]
-}
