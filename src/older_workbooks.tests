@@ -25,16 +25,6 @@ test "a workbook from before there were voltages opens, and says which are missi
   })
 }
 
-test "a file with a voltage of 6 is refused, and left alone" with scenarios {
-  scenarios.run(main.main, autostart: false, () => {
-    flawed = old_workbook.replace(`"name":"Silicon"`, `"name":"Silicon","voltage":6`)
-    write_file("lab.json", flawed)
-    run = scenarios.run_command("lab.json")
-    expect run.exit_code == 1 and run.stderr.contains("materials[1].voltage")
-    expect read_file("lab.json") == flawed
-  })
-}
-
 test "a file that the first version saved is read, and written back the same"
     with Fs, Disk, FileInfo, FileControl = FakeDisk.new() {
   saved = `{"bands":[{"wavelength":350,"light":7},{"wavelength":351,"light":0}],`

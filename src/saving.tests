@@ -1,5 +1,5 @@
 // These tests run the real main on a simulated machine, and look at the files that it leaves.
-import server/scenarios { read_file, start_command, write_file }
+import server/scenarios { read_file }
 import ./machine { press, quit, screen, start, top_thickness }
 import ./main
 
@@ -94,13 +94,5 @@ test "a run that couldn't save a match doesn't undo it once another run has" wit
     expect quit(busy) == 0
     scenarios.wait(2s)
     expect top_thickness(read_file("lab.json")) == 291 and screen(idle).contains("Not saved")
-  })
-}
-
-test "a file that isn't a workbook is left alone" with scenarios {
-  scenarios.run(main.main, autostart: false, () => {
-    write_file("essay.txt", "On sunlight")
-    expect start_command("essay.txt", has_terminal: true).wait_for_exit(1s) == 1
-    expect read_file("essay.txt") == "On sunlight"
   })
 }

@@ -1,6 +1,5 @@
 import file_details
 import system { FakeDisk }
-import ./flaw { Flaw }
 import ./helpers { DrawnLayers, lit_by, stack_of }
 import ./optics { Absorption, Light }
 import ./workbook { Voltage }
@@ -113,41 +112,4 @@ test "any name and any numbers read back as they were saved" (
   var storage = open("lab.json").0
   storage.save(Frozen.of(book))
   expect open("lab.json").1.value == book
-}
-
-test "a file with a number out of range or an unknown field is refused" {
-  (good, bad) = each(
-    (`"thickness":600`, `"thickness":0`),
-    (`"light":1400`, `"light":-1`),
-    (`"light":1400`, `"light":1400,"glow":1`),
-    (`"voltage":0.620`, `"voltage":6`),
-    (`"voltage":0.620`, `"voltage":5.001`),
-    (`"voltage":0.620`, `"voltage":-0.001`),
-    (`"voltage":0.620`, `"voltage":0.6205`),
-  )
-  io.save("lab.json", json.encode(sample.book().contents()).replace(good, bad))
-  expect open("lab.json") fails json.Error { .. }
-}
-
-test "a file that breaks a rule is refused, with the reason" {
-  (good, bad, expected) = each(
-    (`"material":4`, `"material":5`, Flaw.unknown_material("Triple junction", 2)),
-    (`["separate"]`, `[]`, Flaw.joint_count("Separate tandem", 2, 0)),
-    (`{"wavelength":350,"light":1400},`, "", Flaw.coefficient_count("Perovskite", 9, 8)),
-    (`"wavelength":450`, `"wavelength":350`, Flaw.band_order(350, 350)),
-    (`"wavelength":450`, `"wavelength":600`, Flaw.band_order(600, 550)),
-    (`"wavelength":1450`, `"wavelength":350`, Flaw.band_order(1050, 350)),
-    ("Germanium", "Silicon", Flaw.repeated_name(:material, 1, 4, "Silicon", "Silicon")),
-    ("Germanium", "PEROVSKITE", Flaw.repeated_name(:material, 0, 4, "Perovskite", "PEROVSKITE")),
-    ("Germanium", "", Flaw.unnamed(:material, 4)),
-    (
-      "Triple junction",
-      "series tandem ",
-      Flaw.repeated_name(:stack, 0, 2, "Series tandem", "series tandem "),
-    ),
-    ("Triple junction", "", Flaw.unnamed(:stack, 2)),
-    ("Triple junction", " ", Flaw.unnamed(:stack, 2)),
-  )
-  io.save("lab.json", json.encode(sample.book().contents()).replace(good, bad))
-  expect open("lab.json") fails Flaw(found) and found == expected
 }

@@ -1,11 +1,70 @@
-// These tests damage the saved sample, and read what the program says of it.
+// These tests open files that aren't valid workbooks, and read what the program says of them.
 import io
 import json { Json }
 import system { FakeDisk }
-import server/scenarios { read_file, write_file }
+import server/scenarios { read_file, start_command, write_file }
+import ./flaw { Flaw }
+import ./helpers { old_workbook }
 import ./main
 import ./sample
 import ./storage
+
+test "a file that isn't a workbook is left alone" with scenarios {
+  scenarios.run(main.main, autostart: false, () => {
+    write_file("essay.txt", "On sunlight")
+    expect start_command("essay.txt", has_terminal: true).wait_for_exit(1s) == 1
+    expect read_file("essay.txt") == "On sunlight"
+  })
+}
+
+test "a file with a voltage of 6 is refused, and left alone" with scenarios {
+  scenarios.run(main.main, autostart: false, () => {
+    flawed = old_workbook.replace(`"name":"Silicon"`, `"name":"Silicon","voltage":6`)
+    write_file("lab.json", flawed)
+    run = scenarios.run_command("lab.json")
+    expect run.exit_code == 1 and run.stderr.contains("materials[1].voltage")
+    expect read_file("lab.json") == flawed
+  })
+}
+
+test "a file with a number out of range or an unknown field is refused"
+    with Fs, Disk, FileInfo, FileControl = FakeDisk.new() {
+  (good, bad) = each(
+    (`"thickness":600`, `"thickness":0`),
+    (`"light":1400`, `"light":-1`),
+    (`"light":1400`, `"light":1400,"glow":1`),
+    (`"voltage":0.620`, `"voltage":6`),
+    (`"voltage":0.620`, `"voltage":5.001`),
+    (`"voltage":0.620`, `"voltage":-0.001`),
+    (`"voltage":0.620`, `"voltage":0.6205`),
+  )
+  io.save("lab.json", json.encode(sample.book().contents()).replace(good, bad))
+  expect storage.open("lab.json") fails json.Error { .. }
+}
+
+test "a file that breaks a rule is refused, with the reason"
+    with Fs, Disk, FileInfo, FileControl = FakeDisk.new() {
+  (good, bad, expected) = each(
+    (`"material":4`, `"material":5`, Flaw.unknown_material("Triple junction", 2)),
+    (`["separate"]`, `[]`, Flaw.joint_count("Separate tandem", 2, 0)),
+    (`{"wavelength":350,"light":1400},`, "", Flaw.coefficient_count("Perovskite", 9, 8)),
+    (`"wavelength":450`, `"wavelength":350`, Flaw.band_order(350, 350)),
+    (`"wavelength":450`, `"wavelength":600`, Flaw.band_order(600, 550)),
+    (`"wavelength":1450`, `"wavelength":350`, Flaw.band_order(1050, 350)),
+    ("Germanium", "Silicon", Flaw.repeated_name(:material, 1, 4, "Silicon", "Silicon")),
+    ("Germanium", "PEROVSKITE", Flaw.repeated_name(:material, 0, 4, "Perovskite", "PEROVSKITE")),
+    ("Germanium", "", Flaw.unnamed(:material, 4)),
+    (
+      "Triple junction",
+      "series tandem ",
+      Flaw.repeated_name(:stack, 0, 2, "Series tandem", "series tandem "),
+    ),
+    ("Triple junction", "", Flaw.unnamed(:stack, 2)),
+    ("Triple junction", " ", Flaw.unnamed(:stack, 2)),
+  )
+  io.save("lab.json", json.encode(sample.book().contents()).replace(good, bad))
+  expect storage.open("lab.json") fails Flaw(found) and found == expected
+}
 
 test "a workbook with a flaw is left alone, and the message says where the flaw is" with scenarios {
   (good, bad, message) = each(
