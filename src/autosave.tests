@@ -1,6 +1,7 @@
-// These tests run the real main on a simulated machine, and look at the files that it leaves.
+// These tests run the real main on a simulated machine, and see that it saves the workbook as it
+// changes.
 import server/scenarios { read_file }
-import ./machine { press, quit, screen, start, top_thickness }
+import ./machine { press, quit, start, top_thickness }
 import ./main
 
 test "work is saved at the end, and the next run carries on from it" with scenarios {
@@ -62,37 +63,5 @@ test "a kill or a power cut in the middle of a save leaves the old workbook or t
     })
 
     expect top_thickness(read_file("lab.json")) is 321 | 432
-  })
-}
-
-test "of two runs that change one file at once, one saves and the other rescues its work"
-    with scenarios {
-  scenarios.run(main.main, autostart: false, () => {
-    (first, second) = (start("lab.json"), start("lab.json"))
-    first.type_text("t1\r")
-    second.type_text("t2\r")
-    scenarios.wait(2s)
-
-    kept = top_thickness(read_file("lab.json"))
-    (winner, loser, lost) = if kept == 1 { (first, second, 2) } else { (second, first, 1) }
-    expect screen(loser).contains("Not saved") and not screen(winner).contains("Not saved")
-    expect quit(winner) == 0 and quit(loser) == 1
-    expect top_thickness(read_file("lab.json")) == kept
-    expect top_thickness(read_file("lab.rescue-1.json")) == lost
-  })
-}
-
-test "a run that couldn't save a match doesn't undo it once another run has" with scenarios {
-  scenarios.run(main.main, autostart: false, () => {
-    (idle, busy) = (start("lab.json"), start("lab.json"))
-    press(busy, "t300\r", "300 nm")
-    scenarios.wait(1s)
-    press(idle, "f\r", "Not saved")
-    press(idle, "u", "600 nm")
-
-    press(busy, "f\r", "291 nm")
-    expect quit(busy) == 0
-    scenarios.wait(2s)
-    expect top_thickness(read_file("lab.json")) == 291 and screen(idle).contains("Not saved")
   })
 }

@@ -1,4 +1,5 @@
-// These tests run the real main on a simulated machine, and meddle with a file that it has saved.
+// These tests run the real main on a simulated machine, and meddle with a file that it has saved,
+// to see what the check at the end of the run does.
 import server/scenarios { HostProcess, read_file, remove_file, write_file }
 import ./machine { quit, screen, start, top_thickness }
 import ./main

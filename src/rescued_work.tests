@@ -1,4 +1,5 @@
-// These tests run the real main on a simulated machine, and follow work that it can't save.
+// These tests run the real main on a simulated machine, and follow work that it can't save to its
+// rescue file.
 import server/scenarios { HostProcess, main_host, read_file, write_file }
 import ./driver { silicon_at }
 import ./machine { press, quit, screen, start, top_thickness }
@@ -23,6 +24,38 @@ fn output(program: HostProcess) -> Text { program.terminal_output() + program.st
 fn set_disk_full(is_full: Bool) {
   main_host().edit_disk(disk => {
     disk.free_bytes = if is_full { 0 } else { 1_000_000 }
+  })
+}
+
+test "of two runs that change one file at once, one saves and the other rescues its work"
+    with scenarios {
+  scenarios.run(main.main, autostart: false, () => {
+    (first, second) = (start("lab.json"), start("lab.json"))
+    first.type_text("t1\r")
+    second.type_text("t2\r")
+    scenarios.wait(2s)
+
+    kept = top_thickness(read_file("lab.json"))
+    (winner, loser, lost) = if kept == 1 { (first, second, 2) } else { (second, first, 1) }
+    expect screen(loser).contains("Not saved") and not screen(winner).contains("Not saved")
+    expect quit(winner) == 0 and quit(loser) == 1
+    expect top_thickness(read_file("lab.json")) == kept
+    expect top_thickness(read_file("lab.rescue-1.json")) == lost
+  })
+}
+
+test "a run that couldn't save a match doesn't undo it once another run has" with scenarios {
+  scenarios.run(main.main, autostart: false, () => {
+    (idle, busy) = (start("lab.json"), start("lab.json"))
+    press(busy, "t300\r", "300 nm")
+    scenarios.wait(1s)
+    press(idle, "f\r", "Not saved")
+    press(idle, "u", "600 nm")
+
+    press(busy, "f\r", "291 nm")
+    expect quit(busy) == 0
+    scenarios.wait(2s)
+    expect top_thickness(read_file("lab.json")) == 291 and screen(idle).contains("Not saved")
   })
 }
 
