@@ -31,7 +31,8 @@ test "the most light in every band that there can be is counted exactly" {
   expect power.delivered == 99_999_000_000_000 and power.heat == power.incoming - power.delivered
 }
 
-// The ticket's rules, worked out from the joints and each layer's light, with no circuit.
+// The power in and its four parts, as README.md's model gives them. They're worked out from the
+// joints and each layer's light, with no circuit.
 fn plain_power(book: Workbook, stack: Stack) -> List<Int> {
   var millivolts = List<Int>()
   for layer in stack.layers {

@@ -1,7 +1,7 @@
-// These tests read the rounded suggestion from the screen, and take it.
+// These tests read the offer that f opens, and take its matched or its rounded thickness.
 import server/scenarios { read_file }
 import ./analysis { analyze }
-import ./driver { Driver, after, on_layer, opened, silicon_at }
+import ./driver { Driver, after, down, left, on_layer, opened, right, silicon_at, up }
 import ./helpers { DrawnLayers, stack_of }
 import ./machine { press, quit, start, top_thickness }
 import ./main
@@ -9,6 +9,46 @@ import ./optics { Absorption }
 import ./stack { Layer, Stack }
 import ./units
 import ./workbook { Band, Material, Workbook }
+
+test "a matching thickness is shown, and used only after Enter" {
+  expect after("f").shows("Now 600 nm 23.586 15.618 15.618")
+  expect after("f").shows("Matched 291 nm 19.601 19.603 19.601")
+  expect after("f\x1b").screen == after("").screen
+  expect after("f\r").shows("▸A Perovskite 291 nm")
+  expect after("]f").shows("this cell isn't in series")
+}
+
+test "the offer has the stack's power now and matched, or the reason that there's none" {
+  expect after("f").shows("Power now: 25.301 mW/cm²")
+    and after("f").shows("Power matched: 31.754 mW/cm²")
+
+  missing = after("{silicon_at("")}f")
+  expect missing.shows("Matched 291 nm")
+    and missing.shows("Power now: none, since Silicon has no voltage")
+  expect missing.shows("Power matched: none, since Silicon has no voltage")
+
+  // A thinner perovskite leaves the silicon light that's worth more.
+  too_high = after("{silicon_at("1.46")}f")
+  expect too_high.shows("Power now: none, since cell B's voltage is too high")
+  expect too_high.shows("Matched 291 nm") and too_high.shows("Power matched: 48.218 mW/cm²")
+}
+
+test "when no thickness matches, the screen gives the right reason" {
+  expect after("{down}f").shows("this cell is the weakest, even with this layer at 10 mm")
+
+  // Under the silicon the perovskite is in the dark, so a third cell can't be weaker.
+  expect after("ja\rf").shows("another cell is as weak or weaker")
+}
+
+// A suggestion is only good for the layer and the stack that it was worked out for.
+test "no key changes the selection or the stack under an open suggestion" {
+  printable = List.filled_by(95, at => "{Char(' ' + u8(at))}")
+  key = each(printable + [up, down, left, right, "\t", "\x1b[Z", "\x1b[1;2A", "\x1b[1;2B"])
+
+  // An r would take a rounded suggestion, so it's tried where there's none.
+  page = after(if key == "r" { "t292\rfr\r" } else { "+f{key}\r" })
+  expect page.app.book == after("f\r").app.book and page.app.cursor == after("").app.cursor
+}
 
 test "the offer has a rounded thickness below the matched one" {
   page = after("f")
