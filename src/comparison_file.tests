@@ -1,6 +1,6 @@
 import file_details
 import system { FakeDisk }
-import ./helpers { DrawnLayers, absorber, stack_of }
+import ./helpers { DrawnLayers, absorber, even_bands, sample_with, stack_of }
 import ./sample
 import ./workbook { Band }
 
@@ -77,7 +77,7 @@ test "a cell's row ends with its voltage and its stack's power" {
 }
 
 test "the largest powers are saved exactly" {
-  bands = List.filled_by(2000, at => Band { wavelength: at + 1, light: 1_000_000_000 })
+  bands = even_bands(2000, 1_000_000_000)
   expect power_columns(absorber(bands, 5))
     == ["5.000,10139876000.000000,10000000000.000000,0.000000,139876000.000000,0.000000,98.6,yes"]
 }
@@ -192,7 +192,7 @@ test "a comparison that's untouched is replaced, whatever the names in it" (
   name = before.map(at => awkward[at % awkward.size]).join("")
     + "{middle}x"
     + after.map(at => awkward[at % awkward.size]).join("")
-  var book = Workbook.new(sample.book().bands, sample.book().materials, [stack_of(drawn)])
+  var book = sample_with(stack_of(drawn))
   book.rename_stack(0, name)
   book.rename_material(drawn[0].material, name)
   save("lab.csv", book, "lab.json")

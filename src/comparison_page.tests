@@ -1,5 +1,5 @@
 import ./driver { Driver, after, down, left, on_layer, opened, right, silicon_at, up }
-import ./helpers { DrawnLayers, absorber, stack_of }
+import ./helpers { DrawnLayers, absorber, even_bands, stack_of }
 import ./sample
 import ./stack { Joint, Layer }
 import ./workbook { Band }
@@ -126,7 +126,7 @@ test "in the dark there are no shares, and no stack is best" {
 }
 
 test "the largest powers leave room for the mark" {
-  bands = List.filled_by(2000, at => Band { wavelength: at + 1, light: 1_000_000_000 })
+  bands = even_bands(2000, 1_000_000_000)
   page = opened(absorber(bands, 5), "\t\t")
   expect page.shows("Power in: 10139876000.000 mW/cm². Best: Absorber")
   expect page.shows("Power: 10000000000.000 mW/cm². Efficiency: 98.6% of the power in ◀ best")
@@ -177,15 +177,6 @@ fn name_of(words: Words) -> Text {
   words.map(((letters, gap)) => "{"x".repeat(letters % 90)}{gap.text}").join("") + "x"
 }
 
-fn repeated(pattern: DrawnLayers, count: LayerCount) -> Stack {
-  joined = List.filled_by(count, at => {
-    drawn = pattern[at % pattern.size]
-    (drawn.joint, Layer { material: drawn.material, thickness: drawn.thickness })
-  })
-
-  Stack.new("Tall", joined[0].1, joined[1..])
-}
-
 type Columns = Int where 16 <= it <= 160
 type LayerCount = Int where 1 <= it <= 60
 
@@ -197,7 +188,7 @@ test "layers take one to six rows, and give up all but one before a current is c
   columns: Columns,
   has_voltage: Bool,
 ) {
-  stack = repeated(pattern, count)
+  stack = stack_of(List.filled_by(count, at => pattern[at % pattern.size]))
   var book = sample.book()
   book.rename_stack(0, stack.name)
   book.set_stack(0, stack)

@@ -1,6 +1,7 @@
 // Runs the view on the sample workbook, with no terminal.
 import extra/term_ui as ui
 import ./app { App }
+import ./helpers { sample_with }
 import ./sample
 import ./stack { Stack }
 import ./view
@@ -22,7 +23,7 @@ pub fn after(keys: Str, size: (Int, Int) = (80, 24)) -> Driver {
 
 // Starts with this stack in place of the sample's, and selects one of its layers.
 pub fn on_layer(stack: Stack, layer: Size) -> Driver {
-  opened(Workbook.new(sample.book().bands, sample.book().materials, [stack]), down.repeat(layer))
+  opened(sample_with(stack), down.repeat(layer))
 }
 
 // Types into a program that has just opened this workbook.

@@ -1,17 +1,23 @@
 // Builds stacks and workbooks for tests, mostly of the sample's materials.
-import ./optics { Absorption, Thickness }
+import ./optics { Absorption, Light, Thickness }
 import ./sample
 import ./stack { Joint, Layer, Stack }
-import ./workbook { Band, Material, Voltage, Workbook }
+import ./workbook { Band, Material, Voltage, Wavelength, Workbook }
 
 pub type SampleMaterial = Int where 0 <= it < 5
 pub data DrawnLayer { joint: Joint, material: SampleMaterial, thickness: Thickness }
 pub type DrawnLayers = List<DrawnLayer> where 1 <= it.size <= 6
 
-pub fn stack_of(drawn: DrawnLayers) -> Stack {
+// There has to be a layer. The top one's joint isn't used.
+pub fn stack_of(drawn: [DrawnLayer]) -> Stack {
   joined =
     drawn.map(each => (each.joint, Layer { material: each.material, thickness: each.thickness }))
   Stack.new("Drawn", joined[0].1, joined[1..])
+}
+
+// The sample's light and materials, with this as the only stack.
+pub fn sample_with(stack: Stack) -> Workbook {
+  Workbook.new(sample.book().bands, sample.book().materials, [stack])
 }
 
 pub fn lit_by(light: u8) -> Frozen<Workbook> {
@@ -20,15 +26,26 @@ pub fn lit_by(light: u8) -> Frozen<Workbook> {
   Frozen.of(book)
 }
 
+// Bands that are 1 nm apart, each with the same light.
+pub fn even_bands(count: Size, light: Light, shortest: Wavelength = 1) -> List<Band> {
+  List.filled_by(count, at => Band { wavelength: shortest + at, light })
+}
+
+// One stack and one material, Film, which has the same coefficient in every band.
+pub fn one_material(
+  bands: [Band],
+  absorption: Absorption,
+  stack: Stack,
+  voltage: Voltage? = none,
+) -> Workbook {
+  coefficients = List<Absorption>.filled(bands.size, absorption)
+  Workbook.new(bands, [Material { name: "Film", absorption: coefficients, voltage }], [stack])
+}
+
 // One stack of one layer, which absorbs all of these bands.
 pub fn absorber(bands: [Band], voltage: Voltage) -> Workbook {
-  black = Material {
-    name: "Black",
-    absorption: List<Absorption>.filled(bands.size, 10_000_000),
-    voltage,
-  }
-
-  Workbook.new(bands, [black], [Stack.new("Absorber", Layer { material: 0, thickness: 1000 })])
+  stack = Stack.new("Absorber", Layer { material: 0, thickness: 1000 })
+  one_material(bands, 10_000_000, stack, voltage)
 }
 
 // The sample, as it was saved before there were voltages.

@@ -1,4 +1,4 @@
-import ./helpers { DrawnLayers, stack_of }
+import ./helpers { DrawnLayers, one_material, stack_of }
 import ./sample
 import ./stack { Joint, Layer }
 import ./workbook { Band, Material }
@@ -83,8 +83,7 @@ test "each wiring of three layers gets the right answer, and each answer comes u
       for wiring in 0..9 {
         stack =
           Stack.new("Small", film, [(Joint.all[wiring / 3], film), (Joint.all[wiring % 3], film)])
-        material = Material { name: "Film", absorption: [optics.PerCm(absorption)] }
-        book = Workbook.new([Band { wavelength: 500, light }], [material], [stack])
+        book = one_material([Band { wavelength: 500, light }], optics.PerCm(absorption), stack)
         for layer in 0..3 {
           check_suggestion(book, stack, layer, 5000)
           answers.add(plain_refusal(book, stack, layer))

@@ -2,13 +2,13 @@
 import server/scenarios { read_file }
 import ./analysis { analyze }
 import ./driver { Driver, after, down, left, on_layer, opened, right, silicon_at, up }
-import ./helpers { DrawnLayers, stack_of }
+import ./helpers { DrawnLayers, even_bands, one_material, stack_of }
 import ./machine { press, quit, start, top_thickness }
 import ./main
 import ./optics { Absorption }
 import ./stack { Layer, Stack }
 import ./units
-import ./workbook { Band, Material, Workbook }
+import ./workbook { Band }
 
 test "a matching thickness is shown, and used only after Enter" {
   expect after("f").shows("Now 600 nm 23.586 15.618 15.618")
@@ -120,10 +120,12 @@ test "a rounded thickness is offered even with no power to show" {
 
 // The offer for 100 nm of a material that's in series with 1 mm of it, under one band.
 fn film_offer(coefficient: Absorption) -> Driver {
-  material = Material { name: "Film", absorption: [coefficient], voltage: 1 }
   wafer = Layer { material: 0, thickness: 1_000_000 }
   stack = Stack.new("Pair", Layer { material: 0, thickness: 100 }, [(:series, wafer)])
-  opened(Workbook.new([Band { wavelength: 500, light: 10_000 }], [material], [stack]), "f")
+  opened(
+    one_material([Band { wavelength: 500, light: 10_000 }], coefficient, stack, voltage: 1),
+    "f",
+  )
 }
 
 test "a match that's halfway is rounded up, even into the next unit" {
@@ -147,14 +149,11 @@ test "a thick match keeps two digits, and a thin one has no more" {
 
 // No workbook has longer currents or thicknesses, or a longer reason for having no power.
 test "the largest offer fits at 80 by 24" {
-  bands = List.filled_by(25_000, at => Band { wavelength: at + 1, light: 1_000_000_000 })
-  material = Material {
-    name: "Long".repeat(30),
-    absorption: List<Absorption>.filled(bands.size, 3),
-  }
-
   slab = Layer { material: 0, thickness: 9_999_999 }
-  page = opened(Workbook.new(bands, [material], [Stack.new("Pair", slab, [(:series, slab)])]), "f")
+  stack = Stack.new("Pair", slab, [(:series, slab)])
+  var book = one_material(even_bands(25_000, 1_000_000_000), 3, stack)
+  book.rename_material(0, "Long".repeat(30))
+  page = opened(book, "f")
 
   some(:suggestion(offer)) = page.app.dialog else panic("there's no offer")
   :offered(rounded) = offer.rounded else panic("there's no rounded thickness")

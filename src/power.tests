@@ -1,5 +1,5 @@
 import ./analysis { analyze }
-import ./helpers { DrawnLayers, absorber, stack_of }
+import ./helpers { DrawnLayers, absorber, even_bands, stack_of }
 import ./sample
 import ./workbook { Band, Volts }
 
@@ -25,7 +25,7 @@ test "a heat of zero is fine, and a millivolt more is too high" {
 }
 
 test "the most light in every band that there can be is counted exactly" {
-  bands = List.filled_by(99_999, at => Band { wavelength: at + 1, light: 1_000_000_000 })
+  bands = even_bands(99_999, 1_000_000_000)
   book = absorber(bands, 0.001)
   power = power_of(book, book.stacks[0])
   expect power.delivered == 99_999_000_000_000 and power.heat == power.incoming - power.delivered

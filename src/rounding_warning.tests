@@ -2,16 +2,15 @@
 import ./analysis { analyze }
 import ./app { SaveProblem }
 import ./driver { Driver, after, down, opened }
+import ./helpers { DrawnLayer, even_bands, one_material, stack_of }
 import ./optics { Absorption, Light, Thickness }
 import ./stack { Joint, Layer, Stack }
 import ./units
 import ./workbook { Band, Material, Workbook }
 
-// One material, with the same light and coefficient in every band.
+// The same light and coefficient in every band.
 fn flat(bands: Size, light: Light, absorption: Absorption, stack: Stack) -> Workbook {
-  spectrum = List.filled_by(bands, at => Band { wavelength: 280 + at, light })
-  film = Material { name: "Film", absorption: List<Absorption>.filled(bands, absorption) }
-  Workbook.new(spectrum, [film], [stack])
+  one_material(even_bands(bands, light, shortest: 280), absorption, stack)
 }
 
 fn films(count: Size, thickness: Thickness, joint: Joint) -> Stack {
@@ -94,17 +93,13 @@ test "Stack warns of the topmost cell that's too far from its unrounded current,
       absorption: List<Absorption>.filled(300, 0) + List<Absorption>.filled(300, 4000),
     },
   ]
-  layers = drawn.map(
-    film => (
-      film.joint,
-      Layer {
-        material: if film.material { 1 } else { 0 },
-        thickness: 10 * Int(film.tens_of_nm) + 1,
-      },
-    )
-  )
-  var page =
-    opened(Workbook.new(bands, materials, [Stack.new("Drawn", layers[0].1, layers[1..])]), "")
+  layers = drawn.map(film => DrawnLayer {
+    joint: film.joint,
+    material: if film.material { 1 } else { 0 },
+    thickness: 10 * Int(film.tens_of_nm) + 1,
+  })
+
+  var page = opened(Workbook.new(bands, materials, [stack_of(layers)]), "")
   page.check_warning()
 
   // It follows each change, and isn't only about the selected cell.

@@ -1,6 +1,6 @@
 import file_details
 import system { FakeDisk }
-import ./helpers { DrawnLayers, lit_by, stack_of }
+import ./helpers { DrawnLayers, lit_by, sample_with, stack_of }
 import ./optics { Absorption, Light }
 import ./workbook { Voltage }
 
@@ -104,7 +104,7 @@ test "any name and any numbers read back as they were saved" (
   voltage: Voltage?,
   drawn: DrawnLayers,
 ) {
-  var book = Workbook.new(sample.book().bands, sample.book().materials, [stack_of(drawn)])
+  var book = sample_with(stack_of(drawn))
   book.rename_material(0, "{name}!")
   book.set_light(1, light)
   book.set_absorption(2, 3, absorption)
