@@ -1,7 +1,7 @@
 // These tests run the real main on a simulated machine, and see that it saves the workbook as it
 // changes.
 import server/scenarios { read_file }
-import ./machine { press, quit, start, top_thickness }
+import ./machine { press, quit, start, top_thickness, wait_for_save }
 import ./main
 
 test "work is saved at the end, and the next run carries on from it" with scenarios {
@@ -44,7 +44,7 @@ test "a change is saved in time, whatever dialog and control key follow it" with
   (opening, control) = (each("", "t", "m", "f"), Char(u8(each(0..32))))
   scenarios.run(main.main, autostart: false, () => {
     start("lab.json").type_text("t321\r{opening}{control}")
-    scenarios.wait(600ms)
+    wait_for_save()
     takes_match = opening == "f" and control == '\r'
     expect top_thickness(read_file("lab.json")) == if takes_match { 291 } else { 321 }
   })

@@ -1,4 +1,4 @@
-import ./driver { Driver, after, down, left, on_layer, opened, right, silicon_at, up }
+import ./driver { Driver, after, collapsed, down, left, on_layer, opened, right, silicon_at, up }
 import ./helpers { DrawnLayers, absorber, even_bands, stack_of }
 import ./sample
 import ./stack { Joint, Layer }
@@ -40,8 +40,8 @@ test "all of the selected stack's power, layers and currents are shown, wherever
     (book, stack) = (page.app.book.value, page.app.stack())
     circuit = analyze(book, stack).circuit
     (_, some(selected)) = page.screen.cut_text("▸{stack.name}") else panic("it isn't in view")
-    details = selected.lines()[1..].join(" ").replace("◀ best", "").words().list().join(" ")
-    figures = power_rows(book, stack, analyze(book, stack)).join(" ").words().list().join(" ")
+    details = collapsed(selected.lines()[1..].join(" ").replace("◀ best", ""))
+    figures = collapsed(power_rows(book, stack, analyze(book, stack)).join(" "))
     expect details.starts_with(
       "{figures} {wording.layout(book, stack, circuit)} {wording.deliveries(circuit)}"
     )
@@ -156,9 +156,13 @@ test "twenty series pairs show their last current whole" {
   expect page.ends_currents_with("0.250 mA/cm² from AM-AN, held back by AN")
 }
 
-// The text may be wrapped anywhere.
+// Whether the selected stack's currents end with this text, which may be wrapped anywhere. They're
+// the last of its rows, and a blank one follows.
 fn Driver.ends_currents_with(self, text: Str) -> Bool {
-  @screen.words().list().join(" ").contains("{text} ")
+  (_, some(selected)) = @screen.cut_text("▸") else panic("it isn't in view")
+  rows = selected.lines()
+  end = rows.find_where(row => row.is_blank()) else panic("a blank row follows")
+  collapsed(rows[..end].join(" ")).ends_with(text)
 }
 
 // A name is a few words of any length, with whatever might end a row or stretch one between them.

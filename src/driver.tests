@@ -11,15 +11,14 @@ pub const up = "\x1b[A"
 pub const down = "\x1b[B"
 pub const right = "\x1b[C"
 pub const left = "\x1b[D"
+pub const shift_up = "\x1b[1;2A"
+pub const shift_down = "\x1b[1;2B"
+pub const shift_tab = "\x1b[Z"
 
 pub data Driver { app: App, session: ui.Session, screen: Text = "" }
 
-// Types into a program that has just started.
-pub fn after(keys: Str, size: (Int, Int) = (80, 24)) -> Driver {
-  var driver = Driver { app: App.new(sample.book()), session: ui.Session.new(size) }
-  driver.press(keys)
-  driver
-}
+// Types into a program that has just started with a new workbook.
+pub fn after(keys: Str, size: (Int, Int) = (80, 24)) -> Driver { opened(sample.book(), keys, size) }
 
 // Starts with this stack in place of the sample's, and selects one of its layers.
 pub fn on_layer(stack: Stack, layer: Size) -> Driver {
@@ -47,5 +46,8 @@ fn render(edit session: ui.Session, edit state: App) -> Text {
 
 // Whether a row has this text, with each run of spaces counted as one.
 pub fn Driver.shows(self, text: Str) -> Bool {
-  @screen.lines().any(line => line.words().list().join(" ").contains(text))
+  @screen.lines().any(line => collapsed(line).contains(text))
 }
+
+// Has one space for each run of spaces and line breaks, and none at either end.
+pub fn collapsed(text: Str) -> Text { text.words().list().join(" ") }

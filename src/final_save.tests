@@ -1,24 +1,24 @@
 // These tests run the real main on a simulated machine, and meddle with a file that it has saved,
 // to see what the check at the end of the run does.
 import server/scenarios { HostProcess, read_file, remove_file, write_file }
-import ./machine { quit, screen, start, top_thickness }
+import ./machine { output, quit, screen, set_thickness, start, top_thickness, wait_for_save }
 import ./main
 
 // Saves lab.json with its top layer at 600 nm, and returns a copy of it.
 fn first_version() -> Text {
   program = start("lab.json")
   program.type_text("+")
-  scenarios.wait(600ms)
+  wait_for_save()
   program.type_text("u")
   expect quit(program) == 0
   read_file("lab.json") else panic("nothing was saved")
 }
 
-fn saved_at_123() -> HostProcess {
+// A running copy that has saved lab.json with its top layer at this thickness.
+fn saved_at(thickness: Int) -> HostProcess {
   program = start("lab.json")
-  program.type_text("t123\r")
-  scenarios.wait(600ms)
-  expect top_thickness(read_file("lab.json")) == 123
+  set_thickness(program, thickness)
+  expect top_thickness(read_file("lab.json")) == thickness
   program
 }
 
@@ -48,11 +48,11 @@ test "saved work that an older copy has replaced is rescued at the end" with sce
   how = each(Stop.all)
   scenarios.run(main.main, autostart: false, () => {
     older = first_version()
-    program = saved_at_123()
+    program = saved_at(123)
     write_file("lab.json", older)
 
     expect stop(program, how) == how.if_rescued
-    expect (program.terminal_output() + program.stderr()).contains("it's in lab.rescue-1.json")
+    expect output(program).contains("it's in lab.rescue-1.json")
     expect top_thickness(read_file("lab.rescue-1.json")) == 123 and read_file("lab.json") == older
   })
 }
@@ -61,7 +61,7 @@ test "saved work whose file has gone is saved again at the end" with scenarios {
   how = each(Stop.all)
   scenarios.run(main.main, autostart: false, () => {
     _ = first_version()
-    program = saved_at_123()
+    program = saved_at(123)
     remove_file("lab.json")
 
     expect stop(program, how) == how.if_saved
@@ -109,7 +109,7 @@ test "a run's latest work is in its file or a rescue file at the end, and the ex
         :other_copy_saves => write_file("lab.json", versions[0].replace(": 600", ": {200 + step}"))
       }
 
-      scenarios.wait(600ms)
+      wait_for_save()
       if read_file("lab.json") is some(version) { versions.push_unique(version) }
     }
 

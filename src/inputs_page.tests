@@ -1,14 +1,12 @@
 import server/scenarios
-import ./driver { after, down, left, right, up }
+import ./driver { after, collapsed, down, left, right, shift_tab, up }
 import ./machine { press, quit, screen, start }
 import ./main
-
-const back_to_stack = "\x1b[Z"
 
 test "a spectrum is typed down its column, and reaches the stack" {
   var page = after("\t10\r2000\r0\r")
   expect page.shows("450 2000 200000 25000 170000 250000 620000")
-  page.press(back_to_stack)
+  page.press(shift_tab)
   expect page.shows("Light in 10 2000 0 7300")
 }
 
@@ -38,7 +36,7 @@ test "a refused value stays open, and after a wavelength the move is from its ba
 test "a new material is filled in, and used for a layer" {
   var page = after("\t{down}nDye\r20000\r.25\r")
   expect page.shows("Germanium Dye") and page.shows("620000 0.25")
-  page.press("rInk\r{back_to_stack}m{down.repeat(5)}\rt500\r")
+  page.press("rInk\r{shift_tab}m{down.repeat(5)}\rt500\r")
   expect page.shows("▸A Ink 500 nm 885 ·")
 }
 
@@ -73,7 +71,7 @@ test "what can't be done is refused with its reason" {
 expect after("\t{"d".repeat(9)}").shows("needs at least one band")
 
 test "deleting a material that's unused leaves every layer as it was" {
-  page = after("]]d\t{right.repeat(3)}x{back_to_stack}")
+  page = after("]]d\t{right.repeat(3)}x{shift_tab}")
   expect page.app.book.materials.size == 4 and page.screen == after("]]d").screen
 }
 
@@ -100,7 +98,7 @@ test "a voltage stays with its material, through deleting, renaming and opening 
 
     second = start("")
     press(second, "\t", "Germanium")
-    rows = screen(second).lines().map(line => line.words().list().join(" "))
+    rows = screen(second).lines().map(line => collapsed(line))
     expect rows[1] == "Band, nm Light Perovskite Silicon Other Germanium Glass"
     expect rows[2] == "Voltage 1 V 0.62 V 0.95 V 0.22 V 0 V"
   })

@@ -10,6 +10,8 @@ pub fn screen(program: HostProcess) -> Text {
   pane.frame(0).text()
 }
 
+pub fn output(program: HostProcess) -> Text { program.terminal_output() + program.stderr() }
+
 pub fn press(program: HostProcess, keys: Str, expected: Str) {
   program.type_text(keys)
   expect becomes_true(3s, () => screen(program).contains(expected))
@@ -19,6 +21,15 @@ pub fn start(arguments: Str) -> HostProcess {
   program = start_command(arguments, has_terminal: true)
   press(program, "", "Light in")
   program
+}
+
+// Waits for as long as a save may take, which is half a second, and a little more.
+pub fn wait_for_save() { scenarios.wait(600ms) }
+
+// Types the selected layer's thickness, and waits for the save.
+pub fn set_thickness(program: HostProcess, thickness: Int) {
+  program.type_text("t{thickness}\r")
+  wait_for_save()
 }
 
 pub fn quit(program: HostProcess) -> Int? {

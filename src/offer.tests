@@ -1,7 +1,10 @@
 // These tests read the offer that f opens, and take its matched or its rounded thickness.
 import server/scenarios { read_file }
 import ./analysis { analyze }
-import ./driver { Driver, after, down, left, on_layer, opened, right, silicon_at, up }
+import ./driver {
+  Driver, after, collapsed, down, left, on_layer, opened, right, shift_down, shift_tab, shift_up,
+  silicon_at, up,
+}
 import ./helpers { DrawnLayers, even_bands, one_material, stack_of }
 import ./machine { press, quit, start, top_thickness }
 import ./main
@@ -43,7 +46,7 @@ test "when no thickness matches, the screen gives the right reason" {
 // A suggestion is only good for the layer and the stack that it was worked out for.
 test "no key changes the selection or the stack under an open suggestion" {
   printable = List.filled_by(95, at => "{Char(' ' + u8(at))}")
-  key = each(printable + [up, down, left, right, "\t", "\x1b[Z", "\x1b[1;2A", "\x1b[1;2B"])
+  key = each(printable + [up, down, left, right, "\t", shift_tab, shift_up, shift_down])
 
   // An r would take a rounded suggestion, so it's tried where there's none.
   page = after(if key == "r" { "t292\rfr\r" } else { "+f{key}\r" })
@@ -181,7 +184,7 @@ fn currents_of(page: Driver) -> List<Int> {
 fn check_taking(edit page: Driver, title: Str, key: Str) {
   page.press("f")
   if not page.shows("uses {title}") { return page.press("\x1b") }
-  offer = page.screen.words().list().join(" ")
+  offer = collapsed(page.screen)
   delivered = currents_of(page)[2]
   var expected = copy page.app.stack()
 

@@ -2,7 +2,7 @@
 // rescue file.
 import server/scenarios { HostProcess, main_host, read_file, write_file }
 import ./driver { silicon_at }
-import ./machine { press, quit, screen, start, top_thickness }
+import ./machine { output, press, quit, screen, set_thickness, start, top_thickness, wait_for_save }
 import ./main
 
 // A running copy whose file another copy has since saved, with a top layer of 300 nm.
@@ -12,14 +12,6 @@ fn overtaken(arguments: Str) -> HostProcess {
   scenarios.wait(1s)
   slow
 }
-
-// Types the top layer's thickness, and waits for as long as a save may take.
-fn set_thickness(program: HostProcess, thickness: Int) {
-  program.type_text("t{thickness}\r")
-  scenarios.wait(600ms)
-}
-
-fn output(program: HostProcess) -> Text { program.terminal_output() + program.stderr() }
 
 fn set_disk_full(is_full: Bool) {
   main_host().edit_disk(disk => {
@@ -128,7 +120,7 @@ test "a change is rescued in time, however the run stops just after it" with sce
     program = overtaken("lab.json")
     press(program, "t222\r", "222 nm")
     if control.is_empty() { program.signal(:hup) } else { program.type_text(control) }
-    scenarios.wait(600ms)
+    wait_for_save()
     expect top_thickness(read_file("lab.rescue-1.json")) == 222
   })
 }

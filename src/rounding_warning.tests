@@ -1,7 +1,7 @@
 // Stack's warning that rounding light to whole units has skewed a current.
 import ./analysis { analyze }
 import ./app { SaveProblem }
-import ./driver { Driver, after, down, opened }
+import ./driver { Driver, after, collapsed, down, opened }
 import ./helpers { DrawnLayer, even_bands, one_material, stack_of }
 import ./optics { Absorption, Light, Thickness }
 import ./stack { Joint, Layer, Stack }
@@ -63,7 +63,7 @@ fn Driver.expected_warning(self) -> Text? {
 
 fn Driver.check_warning(self) {
   if @expected_warning() is some(warning) {
-    expect @screen.words().list().join(" ").contains(warning) and @screen.count("Rounding") == 1
+    expect collapsed(@screen).contains(warning) and @screen.count("Rounding") == 1
   } else {
     expect not @warns()
   }

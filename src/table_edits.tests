@@ -144,12 +144,12 @@ fn check_steps(steps: [Step]) {
 }
 
 // The keys that accept a value, and how far each then moves.
-table Ending | keys: Str | rows: Int | columns: Int {
-  enter      | "\r"      | 1         | 0
-  down       | "\x1b[B"  | 1         | 0
-  up         | "\x1b[A"  | -1        | 0
-  tab        | "\t"      | 0         | 1
-  shift_tab  | "\x1b[Z"  | 0         | -1
+table Ending | keys: Str        | rows: Int | columns: Int {
+  enter      | "\r"             | 1         | 0
+  down       | driver.down      | 1         | 0
+  up         | driver.up        | -1        | 0
+  tab        | "\t"             | 0         | 1
+  shift_tab  | driver.shift_tab | 0         | -1
 }
 
 // A number of nanometers will do in any column.
