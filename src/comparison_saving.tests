@@ -49,6 +49,28 @@ test "s leaves a comparison that has notes added to it, and says so" with scenar
   })
 }
 
+const headings: Text = "Stack,Cell,Layers,Group,Could give (mA/cm²),Group delivers (mA/cm²),"
+  + "Holds back group,Stack's light used,Stack's light held back,Stack's light passed through,"
+  + "Cell's voltage (V),Stack's power in (mW/cm²),Stack's power delivered (mW/cm²),"
+  + "Stack's power held back (mW/cm²),Stack's power lost as heat (mW/cm²),"
+  + "Stack's power passed through (mW/cm²),Stack's efficiency (%),Best"
+
+test "s replaces an empty file, but not its own with other line endings or no byte-order mark"
+    with scenarios {
+  (from, to) = each(("\r\n", "\n"), ("\u{feff}", ""))
+  scenarios.run(main.main, autostart: false, () => {
+    write_file("comparison.csv", "")
+    program = start("")
+    press(program, "s", "The comparison is saved")
+    expect comparison().starts_with("\u{feff}{headings}\r\n") and comparison().lines().size == 1 + 7
+
+    changed = comparison().replace(from, to)
+    write_file("comparison.csv", changed)
+    press(program, "s", "comparison.csv holds something else")
+    expect comparison() == changed
+  })
+}
+
 test "s replaces a comparison that has only a blank row added to it" with scenarios {
   blank = each("\r\n", "\n", " \n", "{",".repeat(17)}\r\n")
   scenarios.run(main.main, autostart: false, () => {

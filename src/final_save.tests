@@ -57,6 +57,18 @@ test "saved work that an older copy has replaced is rescued at the end" with sce
   })
 }
 
+test "even an empty line that's added to the file leads to a rescue at the end" with scenarios {
+  scenarios.run(main.main, autostart: false, () => {
+    program = start("")
+    set_thickness(program, 123)
+    edited = (read_file("solarstack.json") else panic("nothing was saved")) + "\n"
+    write_file("solarstack.json", edited)
+
+    expect quit(program) == 1 and read_file("solarstack.json") == edited
+    expect top_thickness(read_file("solarstack.rescue-1.json")) == 123
+  })
+}
+
 test "saved work whose file has gone is saved again at the end" with scenarios {
   how = each(Stop.all)
   scenarios.run(main.main, autostart: false, () => {

@@ -40,6 +40,15 @@ test "a new material is filled in, and used for a layer" {
   expect page.shows("▸A Ink 500 nm 885 ·")
 }
 
+test "the table scrolls to a new material, and back" {
+  var page = after("\tnGlass\r")
+  expect page.shows("Band, nm Light Silicon GaInP GaAs Germanium Glass")
+  expect page.shows("for Glass (material 6 of 6).")
+  page.press(left.repeat(6))
+  expect page.shows("The light at 350 nm") and not page.shows("Glass")
+  expect page.shows("Band, nm Light Perovskite Silicon GaInP GaAs Germanium")
+}
+
 test "a band is added in order, moved and deleted" {
   var page = after("\ta500\r77\r")
   expect page.shows("500 77 0 0 0 0 0") and page.app.book.bands[2].light == 77
@@ -86,6 +95,20 @@ test "a voltage is typed, cleared and undone" {
   expect page.shows("Voltage 1 V none 1.3 V")
   page.press("uu")
   expect page.app.book == after("").app.book
+}
+
+test "a blank value leaves the selection where it is, and so does Down within a voltage" {
+  var page = after("\t{right.repeat(4)}")
+  (before, selected) = (page.screen, page.app.cursor)
+  page.press("\r")
+  expect page.shows("GaAs at 350 nm, per cm") and page.shows("│ 700000")
+  page.press("\r")
+  expect page.screen == before and page.app.cursor == selected
+  page.press("u")
+  expect page.shows("There's nothing to undo.")
+
+  page.press("v0.6{down}2\r")
+  expect page.shows("Voltage 1 V 0.62 V 1.3 V 0.62 V 0.22 V") and page.app.cursor == selected
 }
 
 test "a voltage stays with its material, through deleting, renaming and opening again"

@@ -108,6 +108,18 @@ test "when rounding would lower the group's current, r does nothing" {
   expect page.screen == offer.screen and page.app.layer().thickness == 291
 }
 
+test "a thick bottom layer is matched, but isn't offered a rounding that delivers less" {
+  var page = after("]]{down}{down}f")
+  offer = page.screen
+  expect page.shows("Matched 334 nm 10.661 10.645 10.645")
+  expect page.shows("Rounded none, since 330 nm would deliver less than now")
+  expect page.shows("Power now: 26.293 mW/cm²") and page.shows("Power matched: 26.293 mW/cm²")
+  page.press("r")
+  expect page.screen == offer
+  page.press("\r")
+  expect page.shows("▸C Germanium 334 nm")
+}
+
 test "taking the thickness that the layer has closes the offer, and leaves nothing to undo" {
   expect after("frf").shows("Rounded 290 nm") and after("frfr").screen == after("fr").screen
   expect after("frfru").app.layer().thickness == 600

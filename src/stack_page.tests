@@ -1,7 +1,18 @@
 import ./analysis { analyze }
-import ./driver { Driver, after, down, left, on_layer, opened, right, silicon_at, up }
+import ./driver {
+  Driver, after, down, left, on_layer, opened, right, shift_down, shift_up, silicon_at, up,
+}
 import ./helpers { DrawnLayers, SampleMaterial, absorber, stack_of }
 import ./workbook { Band, Voltage }
+
+// The current that each cell could give, as the chart has it.
+fn Driver.could_give(self) -> List<Text> {
+  bars = @screen.lines().filter(row => ["┌", "├", "└"].any(bracket => row.contains(bracket)))
+  bars.map(row => {
+    current = row.words().first_where(word => word.contains(".")) else panic("it has a current")
+    "{current}"
+  })
+}
 
 test "each band's column adds up to the light that came in" {
   page = after("")
@@ -34,6 +45,16 @@ test "the cell that holds back its series group is marked" {
   expect page.shows("52.5% is used, 13.4% is held back and 34.1% passes through.")
 }
 
+test "cells that tie for weakest are both marked, and both named on Comparison" {
+  var page = after("ja\r")
+  marked = page.screen.lines().filter(row => row.contains("◀ weakest"))
+  expect marked.size == 2
+    and marked[0].contains("B Perovskite")
+    and marked[1].contains("C Perovskite")
+  page.press("\t\t")
+  expect page.shows("Delivers 0.000 mA/cm² from A-C, held back by B and C")
+}
+
 test "cells that are wired separately deliver all that they could" {
   page = after("]")
   expect page.shows("23.586 23.586") and not page.shows("weakest")
@@ -45,6 +66,23 @@ test "silicon on top leaves the perovskite in the dark" {
   expect page.shows("A Silicon 180 µm") and page.shows("B Perovskite 600 nm")
   expect page.shows("Cell B holds series group A-B back to 0.000 mA/cm².")
   expect after("jj").shows("▸B Perovskite") and after("k").shows("▸A Perovskite")
+}
+
+test "Shift with Down or Up moves a layer, which stays selected" {
+  var page = after(shift_down)
+  expect page.shows("A Silicon 180 µm") and page.shows("▸B Perovskite 600 nm")
+  expect page.could_give() == ["39.204", "0.000"]
+  page.press(shift_up)
+  expect page.screen == after("").screen
+}
+
+test "= thickens a layer, and Enter asks for its thickness" {
+  var page = after("=")
+  expect page.shows("▸A Perovskite 610 nm") and page.could_give() == ["23.662", "15.542"]
+  page.press("\r")
+  expect page.shows("Thickness, such as 350 nm, 1.5 um or 0.2 mm") and page.shows("│ 610 nm")
+  page.press("300\r")
+  expect page.could_give() == ["19.788", "19.416"]
 }
 
 test "+ and - step the second digit of a thickness, as far as its limits" {
