@@ -9,7 +9,7 @@ import ./rounding
 import ./stack { Layer, Stack }
 import ./units
 import ./wiring
-import ./workbook { Workbook }
+import ./workbook { Voltage, Workbook }
 
 part inputs, questions
 

@@ -3,7 +3,7 @@ import unicode
 import extra/term_ui as ui
 import extra/tui { Style }
 import ./analysis { analyze }
-import ./app { App, Picker, Prompt, Question, field_in }
+import ./app { App, Picker, Prompt, Question }
 import ./matching { Suggestion, Trial }
 import ./paint { muted }
 import ./power { Power }
@@ -34,11 +34,10 @@ fn prompt_title(app: App, question: Question) -> Text {
     :new_material => "Name of the new material"
     :material_name(_) => "Name of this material"
     :voltage(_) => "Voltage of this material in V, or empty for none"
-    :entry => match field_in(app.cursor.column) {
-      :wavelength => "Wavelength, in nm"
-      :light => "Light at {wavelength} nm, in whole units"
-      :absorption(material) => "{app.book.materials[material].name} at {wavelength} nm, per cm"
-    }
+    :entry(:wavelength) => "Wavelength, in nm"
+    :entry(:light) => "Light at {wavelength} nm, in whole units"
+    :entry(:absorption(material)) =>
+      "{app.book.materials[material].name} at {wavelength} nm, per cm"
   }
 }
 
@@ -48,14 +47,16 @@ fn prompt_dialog(edit app: App, take prompt: Prompt) {
       ui.text_input("answer", edit prompt.typed, placeholder: app.present_answer(prompt.question))
     if not prompt.problem.is_empty() { ui.text(prompt.problem, style: Style { color: :red }) }
     app.dialog = :prompt(prompt)
-    if prompt.question == :entry {
-      if is_entered { app.answer_entry(prompt, :onward) }
-      if ui.is_pressed(:up) { app.answer_entry(prompt, :up) }
-      if ui.is_pressed(:down) { app.answer_entry(prompt, :down) }
-      if ui.is_pressed(:tab) { app.answer_entry(prompt, :right) }
-      if ui.is_pressed(:tab, mods: :shift) { app.answer_entry(prompt, :left) }
-    } else if is_entered {
-      app.answer(prompt)
+    for key in prompt.question.answer_keys() {
+      is_pressed = match key {
+        :enter => is_entered
+        :up => ui.is_pressed(:up)
+        :down => ui.is_pressed(:down)
+        :tab => ui.is_pressed(:tab)
+        :shift_tab => ui.is_pressed(:tab, mods: :shift)
+      }
+
+      if is_pressed { app.answer(prompt, key) }
     }
 
     footer(edit app, "accepts")

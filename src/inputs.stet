@@ -13,19 +13,21 @@ pub fn field_in(column: Size) -> Field {
   }
 }
 
-pub fn App.entry(self, band: Size, column: Size) -> Text {
-  match field_in(column) {
+pub fn App.entry(self, band: Size, field: Field) -> Text {
+  match field {
     :wavelength => "{@book.bands[band].wavelength}"
     :light => "{@book.bands[band].light}"
     :absorption(material) => units.absorption(@book.materials[material].absorption[band])
   }
 }
 
+pub fn App.ask_entry(edit self, typed: Str = "") { @ask(:entry(field_in(@cursor.column)), typed) }
+
 // The cursor stays with the entry, whose band a new wavelength may move.
-fn App.set_entry(edit self, typed: Str) {
+fn App.set_entry(edit self, field: Field, typed: Str) {
   band = @cursor.band
   var moved_to = band
-  match field_in(@cursor.column) {
+  match field {
     :wavelength =>
       @change((edit book) => moved_to = book.set_wavelength(band, units.read_wavelength(typed)))
     :light => @change((edit book) => book.set_light(band, units.read_light(typed)))
@@ -34,25 +36,6 @@ fn App.set_entry(edit self, typed: Str) {
   }
 
   @move(bands: moved_to - band)
-}
-
-// Where to go once an entry is answered. `onward` lets a whole column be typed in one go: it's the
-// next band, except after a wavelength or a blank answer.
-pub type Direction = onward | up | down | left | right
-
-// Nothing moves if the answer is refused.
-pub fn App.answer_entry(edit self, prompt: Prompt, direction: Direction) {
-  @answer(prompt)
-  if @dialog is not none { return }
-  match direction {
-    :onward => if field_in(@cursor.column) != :wavelength and not prompt.trimmed().is_empty() {
-      @move(bands: 1)
-    }
-    :up => @move(bands: -1)
-    :down => @move(bands: 1)
-    :left => @move(columns: -1)
-    :right => @move(columns: 1)
-  }
 }
 
 fn App.add_band(edit self, typed: Str) {
@@ -84,8 +67,7 @@ pub fn App.ask_voltage(edit self) {
   @ask(:voltage(material))
 }
 
-fn App.set_voltage(edit self, material: Size, typed: Str) {
-  voltage: workbook.Voltage? = if typed.is_empty() { none } else { units.read_voltage(typed) }
+fn App.set_voltage(edit self, material: Size, voltage: Voltage?) {
   @change((edit book) => book.set_voltage(material, voltage))
 }
 

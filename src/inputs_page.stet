@@ -73,7 +73,7 @@ pub fn show(app: App, columns: Size, rows: Size) {
   for band in first_band..end_band {
     color = paint.band_color(app.book.bands[band].wavelength)
     shown.row(run(swatch, Style { color }), column => {
-      entry = app.entry(band, column)
+      entry = app.entry(band, field_in(column))
       is_selected = band == app.cursor.band and column == app.cursor.column
       run(entry, Style { reverse: is_selected, dim: entry == "0" and not is_selected })
     })
@@ -88,9 +88,9 @@ pub fn keys(edit app: App) {
   if ui.is_pressed(:down) { app.move(bands: 1) }
   if ui.is_pressed(:left) { app.move(columns: -1) }
   if ui.is_pressed(:right) { app.move(columns: 1) }
-  if ui.is_pressed(:enter) { app.ask(:entry) }
+  if ui.is_pressed(:enter) { app.ask_entry() }
   for digit in "0123456789.".chars {
-    if ui.is_pressed(:char(digit)) { app.ask(:entry, typed: "{digit}") }
+    if ui.is_pressed(:char(digit)) { app.ask_entry(typed: "{digit}") }
   }
 
   if ui.is_pressed(:char('v')) { app.ask_voltage() }

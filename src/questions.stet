@@ -1,21 +1,28 @@
 // What the dialogs ask, and what their answers do.
 part of app
 
-// Most are about what the cursor has selected.
+// A question about a column of the table says which. The stack, the layer and the band are always
+// the cursor's.
 pub type Question =
   | thickness
   | new_stack
   | stack_name
-  | entry
+  | entry(Field)
   | new_band
   | new_material
-  | material_name(Size)
+  | material_name(material: Size)
   | voltage(material: Size)
 
 // `problem` says why the last answer was refused.
 pub data Prompt { question: Question, typed: Text = "", problem: Text = "" }
 
-fn Prompt.trimmed(self) -> Str { unicode.trim(@typed) }
+// A key that ends an answer.
+pub type AnswerKey = enter | up | down | tab | shift_tab
+
+// A value of the table ends as it does in a spreadsheet, and any other answer only with Enter.
+pub fn Question.answer_keys(self) -> List<AnswerKey> {
+  if self is :entry(_) { AnswerKey.all } else { [:enter] }
+}
 
 pub type MaterialUse = new_layer | selected_layer
 pub data Picker { purpose: MaterialUse, material: Size }
@@ -31,16 +38,16 @@ pub fn App.present_answer(self, question: Question) -> Text {
   match question {
     :thickness => units.thickness(@layer().thickness)
     :stack_name => @stack().name
-    :entry => @entry(@cursor.band, @cursor.column)
+    :entry(field) => @entry(@cursor.band, field)
     :material_name(material) => @book.materials[material].name
     :voltage(material) => units.voltage(@book.materials[material].voltage)
     :new_stack | :new_band | :new_material => ""
   }
 }
 
-// A blank answer clears a voltage, and otherwise changes nothing. One that's refused stays to be
-// corrected.
-pub fn App.answer(edit self, prompt: Prompt) {
+// An answer that's refused stays to be corrected. Any other closes the question, and the selection
+// may then move.
+pub fn App.answer(edit self, prompt: Prompt, key: AnswerKey) {
   claim if prompt.question == :thickness {
     @book == old @book or (old self).is_alike_above(self, old @cursor.layer)
   }
@@ -49,17 +56,36 @@ pub fn App.answer(edit self, prompt: Prompt) {
     analysis.differ_only_in_voltages(old @book.value, @book.value)
   }
 
-  @dialog = none
-  typed = prompt.trimmed()
-  if typed.is_empty() and prompt.question is not :voltage(_) { return }
-  @apply_answer(prompt.question, typed) catch e {
-    problem = match e {
-      units.Unreadable(number) => number.message
-      workbook.Refusal(refusal) => refusal.message
-    }
+  typed = unicode.trim(prompt.typed)
+  if typed.is_empty() {
+    // A blank answer clears a voltage, and otherwise changes nothing.
+    if prompt.question is :voltage(material) { @set_voltage(material, none) }
+  } else {
+    @apply_answer(prompt.question, typed) catch e {
+      problem = match e {
+        units.Unreadable(number) => number.message
+        workbook.Refusal(refusal) => refusal.message
+      }
 
-    @dialog = :prompt(Prompt { ..prompt, problem })
+      @dialog = :prompt(Prompt { ..prompt, problem })
+      return
+    }
   }
+
+  @dialog = none
+  (bands, columns) = step_after(key, prompt.question, is_blank: typed.is_empty())
+  @move(bands: bands, columns: columns)
+}
+
+// How far the selection moves, in bands and columns. Enter goes on to the next band after light or
+// a coefficient, so that a whole column can be typed in one go.
+table step_after(key: AnswerKey, question: Question, is_blank: Bool) -> (Int, Int) {
+  :enter     | :entry(:light) or :entry(:absorption(_)) | false => (1, 0)
+  :enter     | _                                        | _     => (0, 0)
+  :up        | _                                        | _     => (-1, 0)
+  :down      | _                                        | _     => (1, 0)
+  :tab       | _                                        | _     => (0, 1)
+  :shift_tab | _                                        | _     => (0, -1)
 }
 
 fn App.apply_answer(edit self, question: Question, typed: Str) {
@@ -71,11 +97,11 @@ fn App.apply_answer(edit self, question: Question, typed: Str) {
       @change((edit book) => book.copy_stack(at.stack, typed))
       @move(stacks: 1)
     }
-    :entry => @set_entry(typed)
+    :entry(field) => @set_entry(field, typed)
     :new_band => @add_band(typed)
     :new_material => @add_material(typed)
     :material_name(material) => @change((edit book) => book.rename_material(material, typed))
-    :voltage(material) => @set_voltage(material, typed)
+    :voltage(material) => @set_voltage(material, units.read_voltage(typed))
   }
 }
 
