@@ -6,6 +6,7 @@ import ./analysis { Analysis, analyze }
 import ./power { Power }
 import ./ranking
 import ./stack { Stack }
+import ./storage
 import ./units
 import ./wording
 import ./workbook { Workbook }
@@ -135,7 +136,7 @@ pub fn save(path: Path, book: Workbook, book_path: Path) {
   if is_workbook_file(path, book_path) { fail Taken.by_workbook }
 
   contents = to_csv([headings] + cell_rows(book)).into_bytes()
-  io.update(path, wait: 2s, found => {
+  io.update(path, wait: storage.turn_wait, found => {
     if found is some(bytes) and not bytes.is_empty() and not is_comparison(bytes) {
       fail Taken.by_other
     }

@@ -17,7 +17,7 @@ import ./view
 // Nothing is ever deleted, and a file is only ever written whole. Only the two functions that first
 // look at what a file holds can replace it.
 claim never uses files except [files.read, io.update, io.save_new]
-claim never uses io.update except [Storage.save, comparison_file.save]
+claim never uses io.update except [Storage.write, comparison_file.save]
 claim never uses io.save_new except [Rescue.save]
 
 // Follows light down through stacks of solar cells.

@@ -21,11 +21,17 @@ pub fn Rescue.save(edit self, book: Frozen<Workbook>) -> Path {
   @update_own_file(book) else @create_file(book)
 }
 
+// This run made a plain file, so a link in its place is someone else's, whatever it leads to. A
+// save through that would replace a file that this run didn't write.
+fn is_own(file: Storage) -> Bool {
+  io.stat_no_follow(file.path)?.kind == :file and file.is_intact()
+}
+
 // Returns none if this run has no file, or something else has changed or protected it.
 fn Rescue.update_own_file(edit self, book: Frozen<Workbook>) -> Path? {
   edit file = @file else return none
   {
-    if not file.is_intact() { return none }
+    if not is_own(file) { return none }
     file.save(book)
   } catch io.Error { reason: :changed | :denied, .. } {
     return none
@@ -44,7 +50,7 @@ fn Rescue.create_file(edit self, book: Frozen<Workbook>) -> Path {
       if e.reason == :exists { continue }  // Another copy has just taken the name.
 
       // It may have landed all the same. Look now, since later those bytes could be another copy's.
-      if e.reason != :busy and file.is_intact() { @file = file }
+      if e.reason != :busy and is_own(file) { @file = file }
       fail e
     }
 
