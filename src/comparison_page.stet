@@ -15,6 +15,13 @@ const name_width = 24
 const share_width = 10
 const indent = "  "
 
+// The rows above the list: the power in with the best stack, and the headings.
+const caption_rows = 2
+
+// Each entry has a row for its name and its light, and a blank one parts it from the next.
+const name_rows = 1
+const gap_rows = 1
+
 // So that a very tall stack's layers don't push its currents off the screen.
 const layout_rows = 6
 
@@ -56,7 +63,7 @@ fn Entry.new(app: App, at: Size, columns: Size, rows: Int) -> Entry {
   deliveries = wrapped(wording.deliveries(results.circuit), columns)
 
   // The layers get what the name, the power and the currents leave.
-  room = (rows - 1 - figures.size - deliveries.size).clamp(1, layout_rows)
+  room = (rows - name_rows - figures.size - deliveries.size).clamp(1, layout_rows)
   Entry {
     at,
     light: results.budget(),
@@ -66,8 +73,9 @@ fn Entry.new(app: App, at: Size, columns: Size, rows: Int) -> Entry {
   }
 }
 
-// This counts a blank row, to part it from the next.
-fn Entry.rows(self) -> Int { 2 + @power.size + @layout.size + @deliveries.size }
+fn Entry.rows(self) -> Int {
+  name_rows + @power.size + @layout.size + @deliveries.size + gap_rows
+}
 
 fn Entry.show(self, app: App, is_best: Bool, bar_width: Size) {
   (stack, light) = (app.book.stacks[@at], @light)
@@ -114,7 +122,7 @@ pub fn show(edit app: App, columns: Size, rows: Size) {
   )
 
   // A blank row after the last entry could overflow, and an ellipsis would then cover a current.
-  for position, entry in entries_in_view(app, columns, rows - 2) {
+  for position, entry in entries_in_view(app, columns, rows - caption_rows) {
     if position > 0 { ui.label("") }
     entry.show(app, best.has(entry.at), bar_width)
   }

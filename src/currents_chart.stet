@@ -14,7 +14,7 @@ const label_width = 22
 const blame = " ◀ weakest"
 const voltage_width = 8
 
-// The rows that aren't a cell.
+// The rows that aren't a cell: the headings, the verdict, the shares of light and the power.
 pub const caption_rows = 4
 
 fn bracket(group: Span, cell: Size) -> Str {

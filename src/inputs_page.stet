@@ -10,6 +10,9 @@ const wavelength_width = 9
 const column_width = 10
 const swatch = "██"
 
+// The rows that aren't a band: the headings, the voltages, the separator and the explanation.
+const caption_rows = 4
+
 // The materials `first..end` are in view, after the wavelength and the light.
 type Columns { first: Size, end: Size, width: Size }
 
@@ -53,7 +56,7 @@ fn explanation(app: App) -> Text {
 }
 
 pub fn show(app: App, columns: Size, rows: Size) {
-  (first_band, end_band) = paint.window(app.book.bands.size, app.cursor.band, rows - 4)
+  (first_band, end_band) = paint.window(app.book.bands.size, app.cursor.band, rows - caption_rows)
 
   // A name may be cut short, but a number never is.
   var width = column_width

@@ -8,6 +8,15 @@ import ./units
 
 const label_width = 24
 
+// The wavelengths, the light in and the light that passed through.
+const number_rows = 3
+
+// One layer, and a row of beams above and below it.
+const least_picture_rows = 3
+
+// The beams between two layers grow to this many rows if there's room.
+const most_beam_rows = 3
+
 // The bands `first..end` are in view, each `width` columns wide after a space.
 type Grid { first: Size, end: Size, width: Size, beam_rows: Size }
 
@@ -21,7 +30,7 @@ fn grid_for(app: App, columns: Size, rows: Int) -> Grid {
   width = max(max(roomy, 5), "{widest}".size | 1)
   (first, end) = paint.window(app.book.bands.size, app.cursor.band, room / (width + 1))
   layers = app.stack().layers.size
-  Grid { first, end, width, beam_rows: ((rows - layers) / (layers + 1)).clamp(1, 3) }
+  Grid { first, end, width, beam_rows: ((rows - layers) / (layers + 1)).clamp(1, most_beam_rows) }
 }
 
 fn Grid.row(self, take label: Run, cell: fn(Size) -> Run) {
@@ -83,12 +92,11 @@ fn followed_band(app: App, analysis: Analysis) -> Text {
 
 // The rows that aren't a layer or a beam.
 fn caption_rows(app: App, analysis: Analysis, columns: Size) -> Int {
-  3 + paint.rows_for(followed_band(app, analysis), columns)
+  number_rows + paint.rows_for(followed_band(app, analysis), columns)
 }
 
-// Enough for one layer, and the beams above and below it.
 pub fn least_rows(app: App, analysis: Analysis, columns: Size) -> Int {
-  caption_rows(app, analysis, columns) + 3
+  caption_rows(app, analysis, columns) + least_picture_rows
 }
 
 // It fits itself to `rows`, by scrolling the layers if it has to.

@@ -9,6 +9,11 @@ import ./paint
 import ./unrounded
 import ./wording
 
+const separator_rows = 1
+
+// The cells' bars take at most one row of the page in this many.
+const page_rows_per_bar = 5
+
 pub fn show(app: App, columns: Size, rows: Size) {
   results = analyze(app.book.value, app.stack())
   skew = unrounded.topmost_skew(app.book.value, app.stack(), results.circuit)
@@ -16,9 +21,9 @@ pub fn show(app: App, columns: Size, rows: Size) {
   warning_rows = if warning is some(text) { paint.rows_for(text, columns) } else { 0 }
 
   // The diagram and the cells' bars share what's left.
-  room = rows - 1 - warning_rows - currents_chart.caption_rows
+  room = rows - separator_rows - warning_rows - currents_chart.caption_rows
   spare = room - light_diagram.least_rows(app, results, columns)
-  cell_rows = min(rows / 5, spare).clamp(1, results.circuit.cells.size)
+  cell_rows = min(rows / page_rows_per_bar, spare).clamp(1, results.circuit.cells.size)
   light_diagram.show(app, results, columns, room - cell_rows)
   ui.separator()
   if warning is some(text) { ui.text(text, style: Style { color: :yellow }) }
