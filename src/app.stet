@@ -19,13 +19,13 @@ pub table Page | title: Str {
   comparison   | "Comparison"
 }
 
-// What's selected. `column` is in the table of inputs.
+// What's selected. `field` is a column in the table of inputs.
 pub data Cursor {
   page: Page = :stack,
   stack: Size = 0,
   layer: Size = 0,
   band: Size = 0,
-  column: Size = 1,
+  field: Field = :light,
 }
 
 // The cursor is where the change was made, so that undoing it shows what was undone.
@@ -69,8 +69,7 @@ pub fn App.move(edit self, stacks: Int = 0, layers: Int = 0, bands: Int = 0, col
   @cursor.stack = (@cursor.stack + stacks).clamp(0, @book.stacks.size - 1)
   @cursor.layer = (@cursor.layer + layers).clamp(0, @stack().layers.size - 1)
   @cursor.band = (@cursor.band + bands).clamp(0, @book.bands.size - 1)
-  last_column = first_material_column + @book.materials.size - 1
-  @cursor.column = (@cursor.column + columns).clamp(0, last_column)
+  @cursor.field = @cursor.field.moved(columns, @book.materials.size)
 }
 
 pub fn App.open(edit self, page: Page) { @cursor.page = page }

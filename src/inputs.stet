@@ -1,16 +1,21 @@
 // What the user can do to the table of bands and materials.
 part of app
 
-pub const first_material_column = 2
-
+// A column of the table.
 pub type Field = wavelength | light | absorption(material: Size)
 
-pub fn field_in(column: Size) -> Field {
-  match column {
-    0 => :wavelength
-    1 => :light
-    else => :absorption(column - first_material_column)
+// These columns come first, and each material's follows.
+pub const band_fields: List<Field> = [:wavelength, :light]
+
+// The column that's this many to the right, or to the left if it's negative. It stops at the ends.
+fn Field.moved(self, step: Int, materials: Size) -> Field {
+  position = match self {
+    :absorption(material) => band_fields.size + material
+    :wavelength | :light => band_fields.find(self) else panic("it's listed above")
   }
+
+  to = (position + step).clamp(0, band_fields.size + materials - 1)
+  if to < band_fields.size { band_fields[to] } else { :absorption(to - band_fields.size) }
 }
 
 pub fn App.entry(self, band: Size, field: Field) -> Text {
@@ -21,7 +26,7 @@ pub fn App.entry(self, band: Size, field: Field) -> Text {
   }
 }
 
-pub fn App.ask_entry(edit self, typed: Str = "") { @ask(:entry(field_in(@cursor.column)), typed) }
+pub fn App.ask_entry(edit self, typed: Str = "") { @ask(:entry(@cursor.field), typed) }
 
 // The cursor stays with the entry, whose band a new wavelength may move.
 fn App.set_entry(edit self, field: Field, typed: Str) {
@@ -41,7 +46,7 @@ fn App.set_entry(edit self, field: Field, typed: Str) {
 fn App.add_band(edit self, typed: Str) {
   var added = 0
   @change((edit book) => added = book.add_band(units.read_wavelength(typed)))
-  @cursor = Cursor { ..@cursor, band: added, column: 1 }
+  @cursor = Cursor { ..@cursor, band: added, field: :light }
 }
 
 pub fn App.remove_band(edit self) {
@@ -50,20 +55,20 @@ pub fn App.remove_band(edit self) {
 }
 
 fn App.add_material(edit self, name: Str) {
-  column = first_material_column + @book.materials.size
+  field = Field.absorption(@book.materials.size)
   @change((edit book) => book.add_material(name))
-  @cursor = Cursor { ..@cursor, band: 0, column }
+  @cursor = Cursor { ..@cursor, band: 0, field }
 }
 
 const no_material = "Move to a material's column first."
 
 pub fn App.ask_material_name(edit self) {
-  :absorption(material) = field_in(@cursor.column) else return @say(no_material)
+  :absorption(material) = @cursor.field else return @say(no_material)
   @ask(:material_name(material))
 }
 
 pub fn App.ask_voltage(edit self) {
-  :absorption(material) = field_in(@cursor.column) else return @say(no_material)
+  :absorption(material) = @cursor.field else return @say(no_material)
   @ask(:voltage(material))
 }
 
@@ -72,6 +77,6 @@ fn App.set_voltage(edit self, material: Size, voltage: Voltage?) {
 }
 
 pub fn App.remove_material(edit self) {
-  :absorption(material) = field_in(@cursor.column) else return @say(no_material)
+  :absorption(material) = @cursor.field else return @say(no_material)
   @change((edit book) => book.remove_material(material)) catch refusal { @say(refusal.message) }
 }

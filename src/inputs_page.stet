@@ -2,7 +2,7 @@
 // band, and a column for each material.
 import extra/term_ui as ui
 import extra/tui { Run, Style }
-import ./app { App, field_in, first_material_column }
+import ./app { App, Field, band_fields }
 import ./paint { muted, run, strong }
 import ./units
 
@@ -16,28 +16,29 @@ const caption_rows = 4
 // The materials `first..end` are in view, after the wavelength and the light.
 type Columns { first: Size, end: Size, width: Size }
 
-fn Columns.row(self, take swatch_run: Run, cell: fn(Size) -> Run) {
+fn Columns.row(self, take swatch_run: Run, cell: fn(Field) -> Run) {
   var runs: List<Run> = [swatch_run]
-  materials = List.filled_by(@end - @first, at => first_material_column + @first + at)
-  for column in [0, 1] + materials {
-    content = cell(column)
-    text = paint.right_aligned(content.text, if column == 0 { wavelength_width } else { @width })
+  materials = List.filled_by(@end - @first, at => Field.absorption(@first + at))
+  for field in band_fields + materials {
+    content = cell(field)
+    width = if field == :wavelength { wavelength_width } else { @width }
+    text = paint.right_aligned(content.text, width)
     runs += [run(" "), run(text, content.style)]
   }
 
   ui.styled_text(runs, wraps: false)
 }
 
-fn heading(app: App, column: Size) -> Text {
-  match field_in(column) {
+fn heading(app: App, field: Field) -> Text {
+  match field {
     :wavelength => "Band, nm"
     :light => "Light"
     :absorption(material) => app.book.materials[material].name
   }
 }
 
-fn voltage_entry(app: App, column: Size) -> Text {
-  match field_in(column) {
+fn voltage_entry(app: App, field: Field) -> Text {
+  match field {
     :wavelength => "Voltage"
     :light => ""
     :absorption(material) => units.voltage(app.book.materials[material].voltage)
@@ -46,7 +47,7 @@ fn voltage_entry(app: App, column: Size) -> Text {
 
 fn explanation(app: App) -> Text {
   wavelength = "{app.book.bands[app.cursor.band].wavelength} nm"
-  match field_in(app.cursor.column) {
+  match app.cursor.field {
     :wavelength =>
       "Band {app.cursor.band + 1} of {app.book.bands.size}, named by its middle wavelength."
     :light => "The light at {wavelength}, in whole units. Each gives 1 µA/cm² if it's absorbed."
@@ -67,17 +68,17 @@ pub fn show(app: App, columns: Size, rows: Size) {
   }
 
   room = (columns - swatch.char_count() - 1 - wavelength_width) / (width + 1) - 1
-  selected = max(app.cursor.column - first_material_column, 0)
+  selected = if app.cursor.field is :absorption(material) { material } else { 0 }
   (first, end) = paint.window(app.book.materials.size, selected, room)
   shown = Columns { first, end, width }
 
-  shown.row(run("  "), column => run(heading(app, column), strong))
-  shown.row(run("  "), column => run(voltage_entry(app, column)))
+  shown.row(run("  "), field => run(heading(app, field), strong))
+  shown.row(run("  "), field => run(voltage_entry(app, field)))
   for band in first_band..end_band {
     color = paint.band_color(app.book.bands[band].wavelength)
-    shown.row(run(swatch, Style { color }), column => {
-      entry = app.entry(band, field_in(column))
-      is_selected = band == app.cursor.band and column == app.cursor.column
+    shown.row(run(swatch, Style { color }), field => {
+      entry = app.entry(band, field)
+      is_selected = band == app.cursor.band and field == app.cursor.field
       run(entry, Style { reverse: is_selected, dim: entry == "0" and not is_selected })
     })
   }

@@ -30,7 +30,7 @@ test "a refused value stays open, and after a wavelength the move is from its ba
   page.press("\x1b")
   page.press("{left}600{down}")
   expect page.app.book.bands[2].wavelength == 600
-  expect page.app.entry(page.app.cursor.band, field_in(page.app.cursor.column)) == "650"
+  expect page.app.entry(page.app.cursor.band, page.app.cursor.field) == "650"
 }
 
 test "a new material is filled in, and used for a layer" {

@@ -1,5 +1,5 @@
 // Types generated edits into the table of inputs, and makes the same edits to a plain table.
-import ./driver { after }
+import ./driver { Driver, after }
 import ./units
 import ./workbook { Voltage, Workbook }
 
@@ -106,6 +106,15 @@ fn TableEdit.keys(self) -> Text {
   }
 }
 
+// The selected column, counted as the plain table's are.
+fn Driver.column(self) -> Int {
+  match @app.cursor.field {
+    :wavelength => 0
+    :light => 1
+    :absorption(material) => 2 + material
+  }
+}
+
 test "typing into the table does what editing a plain table does" (steps: Steps) {
   check_steps(steps)
 }
@@ -136,7 +145,7 @@ fn check_steps(steps: [Step]) {
     }
 
     (row, column) = (step.row % plain.rows.size, first + step.column % (last - first + 1))
-    page.app.move(bands: row - page.app.cursor.band, columns: column - page.app.cursor.column)
+    page.app.move(bands: row - page.app.cursor.band, columns: column - page.column())
     page.press(step.change.keys() + "\x1b")
     plain.apply(row, column, step.change)
     expect PlainTable.of(page.app.book.value) == plain
@@ -192,8 +201,7 @@ test "each value goes to its own entry as one change, whichever key ends it" (
 
     page.press("\r{typed}{ending.keys}")
     expect PlainTable.of(page.app.book.value) == plain
-    expect (page.app.cursor.page, page.app.cursor.band, page.app.cursor.column)
-      == (:inputs, row, column)
+    expect (page.app.cursor.page, page.app.cursor.band, page.column()) == (:inputs, row, column)
     if is_refused {
       expect page.app.dialog is some(:prompt(open))
         and open.typed == typed
