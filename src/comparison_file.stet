@@ -2,7 +2,7 @@
 import csv
 import file_details { resolve_link }
 import io
-import ./analysis { Analysis, analyze }
+import ./analysis { analyze }
 import ./power { Power }
 import ./ranking
 import ./stack { Stack }
@@ -11,33 +11,33 @@ import ./units
 import ./wording
 import ./workbook { Workbook }
 
-// A comparison from before there were voltages has just these.
-const light_headings: List<Text> = [
-  "Stack",
-  "Cell",
-  "Layers",
-  "Group",
-  "Could give (mA/cm²)",
-  "Group delivers (mA/cm²)",
-  "Holds back group",
-  "Stack's light used",
-  "Stack's light held back",
-  "Stack's light passed through",
-]
+// The columns, in their order in the file.
+table Column           | heading: Str {
+  stack                | "Stack"
+  cell                 | "Cell"
+  layers               | "Layers"
+  group                | "Group"
+  could_give           | "Could give (mA/cm²)"
+  delivers             | "Group delivers (mA/cm²)"
+  holds_back           | "Holds back group"
+  light_used           | "Stack's light used"
+  light_held_back      | "Stack's light held back"
+  light_passed_through | "Stack's light passed through"
+  voltage              | "Cell's voltage (V)"
+  power_in             | "Stack's power in (mW/cm²)"
+  power_delivered      | "Stack's power delivered (mW/cm²)"
+  power_held_back      | "Stack's power held back (mW/cm²)"
+  power_as_heat        | "Stack's power lost as heat (mW/cm²)"
+  power_passed_through | "Stack's power passed through (mW/cm²)"
+  efficiency           | "Stack's efficiency (%)"
+  best                 | "Best"
+}
 
-// "Could give" and "Group delivers".
-const current_columns = [4, 5]
+const current_columns: List<Column> = [:could_give, :delivers]
+const headings: List<Text> = Column.all.map(column => "{column.heading}")
 
-const headings: List<Text> = light_headings + [
-  "Cell's voltage (V)",
-  "Stack's power in (mW/cm²)",
-  "Stack's power delivered (mW/cm²)",
-  "Stack's power held back (mW/cm²)",
-  "Stack's power lost as heat (mW/cm²)",
-  "Stack's power passed through (mW/cm²)",
-  "Stack's efficiency (%)",
-  "Best",
-]
+// A comparison from before there were voltages stops short of their column.
+const older_headings: List<Text> = headings[..Int(Column.voltage)]
 
 // Without it, Excel doesn't read the file as UTF-8.
 const byte_order_mark = "\u{feff}"
@@ -50,12 +50,12 @@ fn to_csv(rows: [List<Text>]) -> Text {
 
 // Whether this could be a cell's row, in a comparison with this many headings.
 fn is_cell_row(fields: [Text], width: Size) -> Bool {
-  fields.size == width and current_columns.all(at => fields[at].to_float() is not none)
+  fields.size == width and current_columns.all(column => fields[Int(column)].to_float() is not none)
 }
 
 // Whether it's a comparison with nothing added to it but blank rows.
 fn is_comparison(bytes: [u8]) -> Bool {
-  if not bytes.starts_with(to_csv([headings])) and not bytes.starts_with(to_csv([light_headings])) {
+  if not bytes.starts_with(to_csv([headings])) and not bytes.starts_with(to_csv([older_headings])) {
     return false
   }
 
@@ -68,51 +68,57 @@ fn yes_or_no(answer: Bool) -> Text {
   if answer { "yes" } else { "no" }
 }
 
-// The five powers and the efficiency.
-fn power_fields(book: Workbook, stack: Stack, results: Analysis) -> List<Text> {
-  proved require results.is_of(book, stack)
+// It's empty if the stack has no power figures.
+fn power_field(nanowatts: Int?) -> Text { nanowatts.map(units.exact_power) else "" }
 
-  figures = Power(book, stack, results) catch _ { return List<Text>.filled(6, "") }
-  powers: List<Int> = [
-    figures.incoming,
-    figures.delivered,
-    figures.held_back,
-    figures.heat,
-    figures.passed_through,
-  ]
-  powers.map(units.exact_power) + [units.share(figures.delivered, figures.incoming)?.text() else ""]
+fn efficiency_field(figures: Power?) -> Text {
+  known = figures else return ""
+  units.share(known.delivered, known.incoming)?.text() else ""
+}
+
+// A row for each of the stack's cells.
+fn stack_rows(book: Workbook, stack: Stack, is_best: Bool) -> List<List<Text>> {
+  results = analyze(book, stack)
+  light = results.budget()
+  figures: Power? = Power(book, stack, results) catch _ { none }
+
+  var rows = List<List<Text>>()
+  for group in results.circuit.groups {
+    blamed = results.circuit.holding_back(group)
+    for at in group.cells.first..group.cells.end {
+      cell = results.circuit.cells[at]
+      row: List<Text> = Column.all.map(column => match column {
+        :stack => stack.name
+        :cell => units.cell_name(at)
+        :layers => wording.layers(book, stack, cell)
+        :group => wording.group_name(group)
+        :could_give => units.current(cell.current)
+        :delivers => units.current(group.current)
+        :holds_back => yes_or_no(blamed.has(at))
+        :light_used => "{light.used}"
+        :light_held_back => "{light.held_back}"
+        :light_passed_through => "{light.passed_through}"
+        :voltage => power.cell_voltage(book, stack, cell)?.text() else ""
+        :power_in => power_field(figures?.incoming)
+        :power_delivered => power_field(figures?.delivered)
+        :power_held_back => power_field(figures?.held_back)
+        :power_as_heat => power_field(figures?.heat)
+        :power_passed_through => power_field(figures?.passed_through)
+        :efficiency => efficiency_field(figures)
+        :best => yes_or_no(is_best)
+      })
+
+      rows.push(row)
+    }
+  }
+
+  rows
 }
 
 fn cell_rows(book: Workbook) -> List<List<Text>> {
   var rows = List<List<Text>>()
   best = ranking.best_stacks(book)
-  for position, stack in book.stacks {
-    results = analyze(book, stack)
-    light = results.budget()
-    stack_fields = power_fields(book, stack, results) + [yes_or_no(best.has(position))]
-    for group in results.circuit.groups {
-      blamed = results.circuit.holding_back(group)
-      for at in group.cells.first..group.cells.end {
-        cell = results.circuit.cells[at]
-        rows.push(
-          [
-            stack.name,
-            units.cell_name(at),
-            wording.layers(book, stack, cell),
-            wording.group_name(group),
-            units.current(cell.current),
-            units.current(group.current),
-            yes_or_no(blamed.has(at)),
-            "{light.used}",
-            "{light.held_back}",
-            "{light.passed_through}",
-            power.cell_voltage(book, stack, cell)?.text() else "",
-          ] + stack_fields
-        )
-      }
-    }
-  }
-
+  for position, stack in book.stacks { rows += stack_rows(book, stack, best.has(position)) }
   rows
 }
 

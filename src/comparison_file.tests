@@ -98,7 +98,7 @@ test "a voltage or a figure that's missing is left empty, and zero isn't missing
 }
 
 test "a table with other columns after a comparison's isn't replaced" {
-  extended = to_csv([each(light_headings, headings) + ["My notes"]])
+  extended = to_csv([each(older_headings, headings) + ["My notes"]])
   io.save("lab.csv", extended)
   expect save("lab.csv", sample.book(), "lab.json") fails Taken(:by_other)
   expect io.read_text("lab.csv") == extended
