@@ -2,7 +2,7 @@
 import system { FileName }
 import unicode
 import ./analysis
-import ./matching { Suggestion, Trial }
+import ./matching { Offer, Trial }
 import ./optics { Thickness }
 import ./ranking { Ranking }
 import ./rounding

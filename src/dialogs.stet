@@ -4,7 +4,7 @@ import extra/term_ui as ui
 import extra/tui { Style }
 import ./analysis { analyze }
 import ./app { App, Picker, Prompt, Question }
-import ./matching { Suggestion, Trial }
+import ./matching { Offer, Trial }
 import ./paint { muted }
 import ./power { Power }
 import ./units
@@ -15,7 +15,7 @@ pub fn show(edit app: App) {
   match dialog {
     :prompt(prompt) => prompt_dialog(edit app, prompt)
     :picker(picker) => picker_dialog(edit app, picker)
-    :suggestion(suggestion) => suggestion_dialog(edit app, suggestion)
+    :offer(offer) => offer_dialog(edit app, offer)
   }
 }
 
@@ -104,40 +104,39 @@ fn trial_power(app: App, trial: Trial) -> Text {
   "{units.power(figures.delivered)} mW/cm²"
 }
 
-fn suggestion_table(suggestion: Suggestion) -> Text {
+fn offer_table(offer: Offer) -> Text {
   var rows: List<List<Text>> = [
     ["", "Thickness", "This cell", "Weakest other", "Delivered"],
-    trial_row("Now", suggestion.present),
-    trial_row("Matched", suggestion.matched),
+    trial_row("Now", offer.present),
+    trial_row("Matched", offer.matched),
   ]
 
-  if suggestion.rounded is :offered(trial) { rows.push(trial_row("Rounded", trial)) }
+  if offer.rounded is :offered(trial) { rows.push(trial_row("Rounded", trial)) }
   unicode.format_table(rows, [:left, :right, :right, :right, :right])
 }
 
 // The box only grows for large currents. Its border and padding take four columns.
-fn suggestion_width(currents: Str) -> Size {
+fn offer_width(currents: Str) -> Size {
   (headings, _) = currents.cut('\n')
   max(tui.display_width(headings) + 4, 66)
 }
 
-fn suggestion_dialog(edit app: App, suggestion: Suggestion) {
+fn offer_dialog(edit app: App, offer: Offer) {
   title = "Matching thickness for {app.book.materials[app.layer().material].name}"
-  currents = suggestion_table(suggestion)
-  ui.dialog("suggestion", title, width: :fixed(suggestion_width(currents)), () => {
+  currents = offer_table(offer)
+  ui.dialog("offer", title, width: :fixed(offer_width(currents)), () => {
     for line in currents.lines() { ui.label(line) }
-    match suggestion.rounded {
+    match offer.rounded {
       :offered(_) => {}
-      :round_already => ui.text(
-        "Rounded  none, since {units.thickness(suggestion.matched.thickness)} is round already"
-      )
+      :round_already =>
+        ui.text("Rounded  none, since {units.thickness(offer.matched.thickness)} is round already")
       :delivers_less(thickness) =>
         ui.text("Rounded  none, since {units.thickness(thickness)} would deliver less than now")
     }
 
-    ui.text("Power now:     {trial_power(app, suggestion.present)}")
-    ui.text("Power matched: {trial_power(app, suggestion.matched)}")
-    if suggestion.rounded is :offered(rounded) {
+    ui.text("Power now:     {trial_power(app, offer.present)}")
+    ui.text("Power matched: {trial_power(app, offer.matched)}")
+    if offer.rounded is :offered(rounded) {
       ui.text("Power rounded: {trial_power(app, rounded)}")
       footer(edit app, "uses Matched, r uses Rounded")
       if ui.is_pressed(:char('r')) { app.accept(rounded) }
@@ -145,6 +144,6 @@ fn suggestion_dialog(edit app: App, suggestion: Suggestion) {
       footer(edit app, "uses Matched")
     }
 
-    if ui.is_pressed(:enter) { app.accept(suggestion.matched) }
+    if ui.is_pressed(:enter) { app.accept(offer.matched) }
   })
 }

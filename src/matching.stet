@@ -22,7 +22,8 @@ fn Trial.keeps_up(self) -> Bool { @own >= @others }
 // The matched thickness once it's rounded, or the reason that this isn't suggested.
 pub type Rounded = offered(Trial) | round_already | delivers_less(Thickness)
 
-pub data Suggestion { present: Trial, matched: Trial, rounded: Rounded }
+// The layer as it is, and the thicknesses that are suggested for it.
+pub data Offer { present: Trial, matched: Trial, rounded: Rounded }
 
 pub table NoMatch | message: Str {
   not_in_series   | "There's nothing to match: this cell isn't in series with another."
@@ -184,7 +185,7 @@ fn round_off(book: Workbook, stack: Stack, layer: Size, present: Trial, matched:
 
 // Suggests the least thickness at which the layer's group delivers the most that it can, and the
 // round thickness nearest to that.
-pub fn suggest(book: Workbook, stack: Stack, layer: Size) -> Suggestion {
+pub fn suggest(book: Workbook, stack: Stack, layer: Size) -> Offer {
   claim if not is_in_series(stack.joints, layer) {
     fails NoMatch.not_in_series
   } else if not is_behind_at(book, stack, layer, thinnest) {
@@ -241,7 +242,7 @@ pub fn suggest(book: Workbook, stack: Stack, layer: Size) -> Suggestion {
     panic("a thicker layer is never clearer")
   }
 
-  Suggestion { present, matched, rounded: round_off(book, stack, layer, present, matched) }
+  Offer { present, matched, rounded: round_off(book, stack, layer, present, matched) }
 }
 
 // A voltage never alters a suggested thickness, or the reason that there's none.

@@ -11,7 +11,7 @@ fn delivered(book: Workbook, take stack: Stack, layer: Size, thickness: Thicknes
 
 test "the sample tandem is matched by thinning its top cell" {
   book = sample.book()
-  expect suggest(book, book.stacks[0], 0) == Suggestion {
+  expect suggest(book, book.stacks[0], 0) == Offer {
     present: Trial { thickness: 600, own: 23_586, others: 15_618 },
     matched: Trial { thickness: 291, own: 19_601, others: 19_603 },
     rounded: :offered(Trial { thickness: 290, own: 19_580, others: 19_624 }),
@@ -59,7 +59,7 @@ test "no thickness beats a suggestion, and none that's thinner is as good" (
   other: Thickness,
 ) {
   (book, stack) = (sample.book(), stack_of(drawn))
-  for layer in 0..stack.layers.size { check_suggestion(book, stack, layer, other) }
+  for layer in 0..stack.layers.size { check_offer(book, stack, layer, other) }
 }
 
 // With so little light, rounding makes long ties and sudden steps.
@@ -71,7 +71,7 @@ test "a suggestion is still the best in dim light" (lights: [u8; 2], other: Thic
   film = Layer { material: 0, thickness: 400 }
   stack = Stack.new("Dim", film, [(:series, film), (:same_cell, film), (:series, film)])
   book = Workbook.new(bands, [Material { name: "Film", absorption: [9000, 700] }], [stack])
-  for layer in 0..4 { check_suggestion(book, stack, layer, other) }
+  for layer in 0..4 { check_offer(book, stack, layer, other) }
 }
 
 // A unit or two of light makes the currents tie at 1 nm and at 10 mm, where the reasons part.
@@ -85,7 +85,7 @@ test "each wiring of three layers gets the right answer, and each answer comes u
           Stack.new("Small", film, [(Joint.all[wiring / 3], film), (Joint.all[wiring % 3], film)])
         book = one_material([Band { wavelength: 500, light }], optics.PerCm(absorption), stack)
         for layer in 0..3 {
-          check_suggestion(book, stack, layer, 5000)
+          check_offer(book, stack, layer, 5000)
           answers.add(plain_refusal(book, stack, layer))
         }
       }
@@ -131,19 +131,19 @@ fn check_refusal(book: Workbook, stack: Stack, layer: Size, other: Thickness, re
   }
 }
 
-fn check_suggestion(book: Workbook, stack: Stack, layer: Size, other: Thickness) {
-  suggestion = suggest(book, stack, layer) catch reason {
+fn check_offer(book: Workbook, stack: Stack, layer: Size, other: Thickness) {
+  offer = suggest(book, stack, layer) catch reason {
     return check_refusal(book, stack, layer, other, reason)
   }
 
-  best = suggestion.matched.thickness
+  best = offer.matched.thickness
   expect plain_refusal(book, stack, layer) is none
-  expect plain_trial(book, stack, layer, stack.layers[layer].thickness) == suggestion.present
-  expect plain_trial(book, stack, layer, best) == suggestion.matched
-  check_rounded(book, stack, layer, suggestion)
+  expect plain_trial(book, stack, layer, stack.layers[layer].thickness) == offer.present
+  expect plain_trial(book, stack, layer, best) == offer.matched
+  check_rounded(book, stack, layer, offer)
 
   most = delivered(book, stack, layer, best)
-  expect most == suggestion.matched.delivered()
+  expect most == offer.matched.delivered()
   rivals: List<Thickness> = [
     other,
     stack.layers[layer].thickness,
@@ -167,15 +167,14 @@ fn plain_rounding(thickness: Thickness) -> Thickness {
   digits * Int(10).pow(zeros)
 }
 
-fn check_rounded(book: Workbook, stack: Stack, layer: Size, suggestion: Suggestion) {
-  thickness = plain_rounding(suggestion.matched.thickness)
+fn check_rounded(book: Workbook, stack: Stack, layer: Size, offer: Offer) {
+  thickness = plain_rounding(offer.matched.thickness)
   now = delivered(book, stack, layer, stack.layers[layer].thickness)
-  if thickness == suggestion.matched.thickness {
-    expect suggestion.rounded == :round_already
+  if thickness == offer.matched.thickness {
+    expect offer.rounded == :round_already
   } else if delivered(book, stack, layer, thickness) < now {
-    expect suggestion.rounded == :delivers_less(thickness)
+    expect offer.rounded == :delivers_less(thickness)
   } else {
-    expect suggestion.rounded is :offered(trial)
-      and plain_trial(book, stack, layer, thickness) == trial
+    expect offer.rounded is :offered(trial) and plain_trial(book, stack, layer, thickness) == trial
   }
 }

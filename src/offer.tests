@@ -43,8 +43,8 @@ test "when no thickness matches, the screen gives the right reason" {
   expect after("ja\rf").shows("another cell is as weak or weaker")
 }
 
-// A suggestion is only good for the layer and the stack that it was worked out for.
-test "no key changes the selection or the stack under an open suggestion" {
+// An offer is only good for the layer and the stack that it was worked out for.
+test "no key changes the selection or the stack under an open offer" {
   printable = List.filled_by(95, at => "{Char(' ' + u8(at))}")
   key = each(printable + [up, down, left, right, "\t", shift_tab, shift_up, shift_down])
 
@@ -170,7 +170,7 @@ test "the largest offer fits at 80 by 24" {
   book.rename_material(0, "Long".repeat(30))
   page = opened(book, "f")
 
-  some(:suggestion(offer)) = page.app.dialog else panic("there's no offer")
+  some(:offer(offer)) = page.app.dialog else panic("there's no offer")
   :offered(rounded) = offer.rounded else panic("there's no rounded thickness")
   for trial in [offer.present, offer.matched, rounded] {
     currents = [trial.own, trial.others, trial.delivered()].map(units.current)

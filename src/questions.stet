@@ -27,7 +27,7 @@ pub fn Question.answer_keys(self) -> List<AnswerKey> {
 pub type MaterialUse = new_layer | selected_layer
 pub data Picker { purpose: MaterialUse, material: Size }
 
-pub type Dialog = prompt(Prompt) | picker(Picker) | suggestion(Suggestion)
+pub type Dialog = prompt(Prompt) | picker(Picker) | offer(Offer)
 
 pub fn App.ask(edit self, question: Question, typed: Str = "") {
   @dialog = :prompt(Prompt { question, typed })
@@ -105,7 +105,7 @@ fn App.apply_answer(edit self, question: Question, typed: Str) {
   }
 }
 
-pub fn App.offer_materials(edit self, purpose: MaterialUse) {
+pub fn App.open_picker(edit self, purpose: MaterialUse) {
   @dialog = :picker(Picker { purpose, material: @layer().material })
 }
 
@@ -141,18 +141,18 @@ spec fn App.would_deliver(self, trial: Trial) -> Int {
   matching.delivered_at(@book.value, selected, @cursor.layer, trial.thickness)
 }
 
-pub fn App.suggest_thickness(edit self) {
+pub fn App.open_offer(edit self) {
   claim @book == old @book and @cursor == old @cursor
-  claim if (old @dialog) is none and @dialog is some(:suggestion(offered)) {
+  claim if (old @dialog) is none and @dialog is some(:offer(offered)) {
     @would_deliver(offered.matched) >= @delivers()
       and if offered.rounded is :offered(rounded) { @would_deliver(rounded) >= @delivers() }
   }
 
-  suggestion = matching.suggest(@book.value, @stack(), @cursor.layer) catch reason {
+  offer = matching.suggest(@book.value, @stack(), @cursor.layer) catch reason {
     return @say(reason.message)
   }
 
-  @dialog = :suggestion(suggestion)
+  @dialog = :offer(offer)
 }
 
 // The selected stack, as it would be with this trial's thickness.

@@ -44,9 +44,9 @@ pub fn keys(edit app: App) {
   if ui.is_pressed(:char('w')) { app.rewire() }
   if ui.is_pressed(:char('d')) { app.remove_layer() }
   if ui.is_pressed(:char('t')) or ui.is_pressed(:enter) { app.ask(:thickness) }
-  if ui.is_pressed(:char('f')) { app.suggest_thickness() }
-  if ui.is_pressed(:char('a')) { app.offer_materials(:new_layer) }
-  if ui.is_pressed(:char('m')) { app.offer_materials(:selected_layer) }
+  if ui.is_pressed(:char('f')) { app.open_offer() }
+  if ui.is_pressed(:char('a')) { app.open_picker(:new_layer) }
+  if ui.is_pressed(:char('m')) { app.open_picker(:selected_layer) }
   if ui.is_pressed(:char('n')) { app.ask(:new_stack) }
   if ui.is_pressed(:char('r')) { app.ask(:stack_name) }
 }

@@ -31,7 +31,7 @@ pub fn show(edit app: App) {
 
     // An offer is tall enough to cover a long warning. The page's keys don't work under it, so
     // they make room.
-    is_crowded = app.save_problem is not none and app.dialog is some(:suggestion(_))
+    is_crowded = app.save_problem is not none and app.dialog is some(:offer(_))
     if not is_crowded { key_help(app.cursor.page) }
   })
 
