@@ -19,8 +19,8 @@ pub fn show(edit app: App) {
   }
 }
 
-fn footer(edit app: App, action: Str) {
-  ui.label("Enter {action}, Esc cancels", style: muted)
+fn footer(edit app: App, keys: Str) {
+  ui.label("{keys}, Esc cancels", style: muted)
   if ui.is_pressed(:escape) { app.dialog = none }
 }
 
@@ -59,7 +59,7 @@ fn prompt_dialog(edit app: App, take prompt: Prompt) {
       if is_pressed { app.answer(prompt, key) }
     }
 
-    footer(edit app, "accepts")
+    footer(edit app, "Enter accepts")
   })
 }
 
@@ -80,8 +80,23 @@ fn picker_dialog(edit app: App, take picker: Picker) {
     )
 
     if ui.is_pressed(:enter) { app.pick(picker) } else { app.dialog = :picker(picker) }
-    footer(edit app, "chooses")
+    footer(edit app, "Enter chooses")
   })
+}
+
+// A thickness that can be taken from the offer, and the key that takes it.
+data Suggestion { title: Text, trial: Trial, key: tui.Key, key_name: Text }
+
+// Also gives the reason, if there's no rounded one.
+fn suggestions_in(offer: Offer) -> (List<Suggestion>, Text?) {
+  matched = Suggestion { title: "Matched", trial: offer.matched, key: :enter, key_name: "Enter" }
+  match offer.rounded {
+    :offered(trial) =>
+      ([matched, Suggestion { title: "Rounded", trial, key: :char('r'), key_name: "r" }], none)
+    :round_already => ([matched], "{units.thickness(offer.matched.thickness)} is round already")
+    :delivers_less(thickness) =>
+      ([matched], "{units.thickness(thickness)} would deliver less than now")
+  }
 }
 
 fn trial_row(title: Str, trial: Trial) -> List<Text> {
@@ -104,46 +119,41 @@ fn trial_power(app: App, trial: Trial) -> Text {
   "{units.power(figures.delivered)} mW/cm²"
 }
 
-fn offer_table(offer: Offer) -> Text {
-  var rows: List<List<Text>> = [
-    ["", "Thickness", "This cell", "Weakest other", "Delivered"],
-    trial_row("Now", offer.present),
-    trial_row("Matched", offer.matched),
-  ]
-
-  if offer.rounded is :offered(trial) { rows.push(trial_row("Rounded", trial)) }
-  unicode.format_table(rows, [:left, :right, :right, :right, :right])
+// The lines of a table with a row for each of these trials, by its title.
+fn currents_table(trials: [(Text, Trial)]) -> List<Text> {
+  headings: List<Text> = ["", "Thickness", "This cell", "Weakest other", "Delivered"]
+  rows = [headings] + trials.map(((title, trial)) => trial_row(title, trial))
+  unicode.format_table(rows, [:left, :right, :right, :right, :right]).lines().map(line => "{line}")
 }
 
-// The box only grows for large currents. Its border and padding take four columns.
-fn offer_width(currents: Str) -> Size {
-  (headings, _) = currents.cut('\n')
-  max(tui.display_width(headings) + 4, 66)
-}
+// The offer's sentences wrap at this width, which keeps a reason for having no power to two rows.
+// Only the table of very large currents is wider.
+const offer_text_width = 62
+
+// A box's border and padding, on both sides.
+const frame_width = 4
 
 fn offer_dialog(edit app: App, offer: Offer) {
-  title = "Matching thickness for {app.book.materials[app.layer().material].name}"
-  currents = offer_table(offer)
-  ui.dialog("offer", title, width: :fixed(offer_width(currents)), () => {
-    for line in currents.lines() { ui.label(line) }
-    match offer.rounded {
-      :offered(_) => {}
-      :round_already =>
-        ui.text("Rounded  none, since {units.thickness(offer.matched.thickness)} is round already")
-      :delivers_less(thickness) =>
-        ui.text("Rounded  none, since {units.thickness(thickness)} would deliver less than now")
+  (suggestions, why_not_rounded) = suggestions_in(offer)
+  now: (Text, Trial) = ("Now", offer.present)
+  trials = [now] + suggestions.map(each => (each.title, each.trial))
+  currents = currents_table(trials)
+
+  var width = offer_text_width
+  for line in currents { width = max(width, tui.display_width(line)) }
+
+  heading = "Matching thickness for {app.book.materials[app.layer().material].name}"
+  ui.dialog("offer", heading, width: :fixed(width + frame_width), () => {
+    for line in currents { ui.label(line) }
+    if why_not_rounded is some(reason) { ui.text("Rounded  none, since {reason}") }
+    for (title, trial) in trials {
+      label = "Power {title.lower_ascii()}:".pad_end("Power matched:".size)
+      ui.text("{label} {trial_power(app, trial)}")
     }
 
-    ui.text("Power now:     {trial_power(app, offer.present)}")
-    ui.text("Power matched: {trial_power(app, offer.matched)}")
-    if offer.rounded is :offered(rounded) {
-      ui.text("Power rounded: {trial_power(app, rounded)}")
-      footer(edit app, "uses Matched, r uses Rounded")
-      if ui.is_pressed(:char('r')) { app.accept(rounded) }
-    } else {
-      footer(edit app, "uses Matched")
+    footer(edit app, suggestions.map(each => "{each.key_name} uses {each.title}").join(", "))
+    for each in suggestions {
+      if ui.is_pressed(each.key) { app.accept(each.trial) }
     }
-
-    if ui.is_pressed(:enter) { app.accept(offer.matched) }
   })
 }
