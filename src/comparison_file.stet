@@ -2,7 +2,7 @@
 import csv
 import file_details { resolve_link }
 import io
-import ./analysis { analyze }
+import ./analysis { Analysis, analyze }
 import ./power { Power }
 import ./ranking
 import ./stack { Stack }
@@ -68,19 +68,35 @@ fn yes_or_no(answer: Bool) -> Text {
   if answer { "yes" } else { "no" }
 }
 
-// It's empty if the stack has no power figures.
-fn power_field(nanowatts: Int?) -> Text { nanowatts.map(units.exact_power) else "" }
+// A stack's power, as each of its rows has it. The fields are empty if it has no figures.
+data PowerFields {
+  incoming: Text = "",
+  delivered: Text = "",
+  held_back: Text = "",
+  heat: Text = "",
+  passed_through: Text = "",
+  efficiency: Text = "",
+}
 
-fn efficiency_field(figures: Power?) -> Text {
-  known = figures else return ""
-  units.share(known.delivered, known.incoming)?.text() else ""
+fn power_fields(book: Workbook, stack: Stack, results: Analysis) -> PowerFields {
+  proved require results.is_of(book, stack)
+
+  figures = Power(book, stack, results) catch _ { return PowerFields {} }
+  PowerFields {
+    incoming: units.exact_power(figures.incoming),
+    delivered: units.exact_power(figures.delivered),
+    held_back: units.exact_power(figures.held_back),
+    heat: units.exact_power(figures.heat),
+    passed_through: units.exact_power(figures.passed_through),
+    efficiency: units.share(figures.delivered, figures.incoming)?.text() else "",
+  }
 }
 
 // A row for each of the stack's cells.
 fn stack_rows(book: Workbook, stack: Stack, is_best: Bool) -> List<List<Text>> {
   results = analyze(book, stack)
   light = results.budget()
-  figures: Power? = Power(book, stack, results) catch _ { none }
+  powers = power_fields(book, stack, results)
 
   var rows = List<List<Text>>()
   for group in results.circuit.groups {
@@ -99,12 +115,12 @@ fn stack_rows(book: Workbook, stack: Stack, is_best: Bool) -> List<List<Text>> {
         :light_held_back => "{light.held_back}"
         :light_passed_through => "{light.passed_through}"
         :voltage => power.cell_voltage(book, stack, cell)?.text() else ""
-        :power_in => power_field(figures?.incoming)
-        :power_delivered => power_field(figures?.delivered)
-        :power_held_back => power_field(figures?.held_back)
-        :power_as_heat => power_field(figures?.heat)
-        :power_passed_through => power_field(figures?.passed_through)
-        :efficiency => efficiency_field(figures)
+        :power_in => powers.incoming
+        :power_delivered => powers.delivered
+        :power_held_back => powers.held_back
+        :power_as_heat => powers.heat
+        :power_passed_through => powers.passed_through
+        :efficiency => powers.efficiency
         :best => yes_or_no(is_best)
       })
 
