@@ -31,7 +31,7 @@
 - Reordering moves the layers, and leaves the wiring where it is. On the bottom layer, `w` changes the joint above it.
 - A new layer is 500 nm thick, and is a new cell in series, unless it's added in the middle of a cell. Deleting a layer leaves its neighbors with the looser of its two joints.
 - The last band, the last stack, a stack's last layer and a material that a layer uses can't be deleted.
-- Undo reaches back to the start of the run. With 2,000 bands and forty materials, 2,000 changes to stacks stay under 100 MB. A change to the bands or the materials can cost a copy of that table, which is 0.7 MB.
+- Undo reaches back to the start of the run. With 2,000 bands and forty materials, a change to the bands or the materials can cost a copy of that table, which is 0.7 MB.
 
 ### The screen
 - Power has three decimal places and every share has one, whether it's of light or of power. Each is rounded by itself, halves up, so the shares can come to 99.9% or 100.1%. The best stacks are chosen by exact power, so two that look equal may not both be marked.
